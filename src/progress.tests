@@ -1,0 +1,47 @@
+fn range(first: Int, last: Int) -> Range { Range { first, last } }
+
+test "the checkpoint waits for the earliest range, and then jumps over the later ones" {
+  var progress = Progress.new(range(1, 40))
+  progress.finish(range(11, 20))
+  progress.finish(range(21, 30))
+  expect progress.checkpoint() == :resume_at(1)
+
+  progress.finish(range(1, 10))
+  expect progress.checkpoint() == :resume_at(31)
+
+  progress.finish(range(31, 40))
+  expect progress.checkpoint() == :complete
+}
+
+test "work beyond a stuck key takes no more memory" {
+  var progress = Progress.new(range(0, 10_000))
+  for key in 1..10_000 { progress.finish(range(key, key)) }
+  expect progress.unfinished == [range(0, 0), range(10_000, 10_000)]
+}
+
+test "a restart begins at the checkpoint's own key" {
+  expect Checkpoint.resume_at(5).keys_left(range(1, 9)) == range(5, 9)
+  expect Checkpoint.resume_at(9).keys_left(range(1, 9)) == range(9, 9)
+  expect Checkpoint.resume_at(-5).keys_left(range(1, 9)) == range(1, 9)
+  expect Checkpoint.resume_at(10).keys_left(range(1, 9)) is none
+  expect Checkpoint.complete.keys_left(range(1, 9)) is none
+}
+
+type SmallKey = Int where 0 <= it < 8
+
+test "the checkpoint is the first key that isn't ticked off" (
+  finished: List<(SmallKey, SmallKey)>,
+) {
+  var progress = Progress.new(range(0, 7)), is_done = [false; 8]
+  for (a, b) in finished {
+    progress.finish(range(min(a, b), max(a, b)))
+    for key in min(a, b)..=max(a, b) { is_done[key] = true }
+    expected: Checkpoint = if is_done.find(false) is some(key) {
+      :resume_at(key)
+    } else {
+      :complete
+    }
+
+    expect progress.checkpoint() == expected
+  }
+}
