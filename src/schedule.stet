@@ -1,0 +1,149 @@
+// All the state of a run, and the decisions about what to do next. It does no input or output.
+import ./attempts { Attempt, Outcome, Problem, covers }
+import ./progress { Checkpoint, Progress }
+import ./ranges { Range }
+import ./throttle { Throttle }
+
+pub type Count = Int where it >= 1, "has to be at least 1"
+
+// Why a run ends before it's complete.
+pub type Stop = asked | gave_up(Range, Problem) | cant_save(Text)
+
+// What a free worker should do. It may be woken early from a wait, and then it asks again.
+pub type Step = start(Attempt) | wait(Duration) | exit
+
+pub type Schedule {
+  pub readonly workers: Count,
+  pub readonly max_attempts: Count,
+  pub readonly progress: Progress,
+  pub readonly throttle: Throttle,
+  pub readonly waiting: List<Attempt>,
+  pub readonly running: List<Attempt> = [],
+  pub readonly stop: Stop? = none,
+  pub readonly rows_updated: Int = 0,
+}
+  // No key is forgotten: until it's finished, it's either being worked on or waiting for a worker.
+  claim every key: Int {
+    if @progress.is_unfinished(key) { covers(@waiting, key) or covers(@running, key) }
+  }
+
+pub fn Schedule.new(
+  keys: Range,
+  workers: Count,
+  max_attempts: Count,
+  take throttle: Throttle,
+) -> Schedule {
+  claim result.progress.keys == keys
+  claim every key: Int { not result.progress.was_finished(key) }
+
+  Schedule {
+    workers,
+    max_attempts,
+    progress: Progress.new(keys),
+    throttle,
+    waiting: [Attempt { action: :measure, keys }],
+  }
+}
+
+// A range that's waiting for a retry keeps its place among the workers. Otherwise, while updates
+// fail quickly, the whole table would be divided up and held in memory.
+fn Schedule.is_ready(self, attempt: Attempt, now: MonotonicTime) -> Bool {
+  attempt.not_before <= now
+    and (attempt.action is :update or @waiting.size + @running.size <= @workers)
+}
+
+fn Schedule.time_to_next_retry(self, now: MonotonicTime) -> Duration {
+  delays = @waiting.map(attempt => attempt.not_before - now).filter(delay => delay > 0s)
+  delays.min() else forever
+}
+
+pub fn Schedule.next_step(edit self, now: MonotonicTime) -> Step {
+  // Nothing starts while a replica lags, or once the run has been told to stop.
+  claim if result is :start(_) { @throttle.allows_work(now) and @stop is none }
+  claim identical(self, Schedule { ..old self, waiting: @waiting, running: @running })
+
+  // Otherwise an update that's due isn't kept waiting.
+  claim if @throttle.allows_work(now) and @stop is none {
+    every attempt in old @waiting {
+      if attempt.action is :update and attempt.not_before <= now { result is :start(_) }
+    }
+  }
+
+  // A worker is only sent away if the run is stopping or every key is finished.
+  claim if result is :exit and @stop is none {
+    every key: Int {
+      if @progress.keys.has(key) { @progress.was_finished(key) }
+    }
+  }
+
+  if @stop is not none or (@waiting.is_empty() and @running.is_empty()) { return :exit }
+  if not @throttle.allows_work(now) { return :wait(forever) }
+  at = @waiting.find_where(attempt => @is_ready(attempt, now))
+    else return :wait(@time_to_next_retry(now))
+  attempt = @waiting.remove(at)
+  @running.push(attempt)
+  :start(attempt)
+}
+
+pub fn Schedule.record_outcome(edit self, attempt: Attempt, outcome: Outcome, now: MonotonicTime) {
+  require if outcome is :measured(batch_end) { attempt.keys.has(batch_end) }
+
+  // Only a confirmed update finishes a key.
+  claim @progress.keys == old @progress.keys
+  claim every key: Int {
+    @progress.was_finished(key)
+      == ((old @progress).was_finished(key) or (outcome is :updated(_) and attempt.keys.has(key)))
+  }
+
+  claim if old @stop is not none { @stop is not none }
+  claim identical(@throttle, old @throttle)
+
+  at = @running.find(attempt) else panic("only an attempt that was started can end")
+  follow_ups = attempt.follow_ups(outcome, now)
+  _ = @running.remove(at)
+  @waiting.extend(follow_ups)
+  @waiting.sort_by(next => next.keys.first)  // The lowest keys hold the checkpoint back the most.
+  match outcome {
+    :measured(_) => {}
+    :updated(rows) => {
+      @progress.finish(attempt.keys)
+      @rows_updated += rows
+    }
+    :failed(problem) => if problem is :rejected(_)
+        or follow_ups.any(next => next.failures >= @max_attempts) {
+      @wind_down(:gave_up(attempt.keys, problem))
+    }
+  }
+}
+
+// Returns whether the replica now counts as lagging.
+pub fn Schedule.record_lag(edit self, replica: Size, lag: Duration?, now: MonotonicTime) -> Bool {
+  require replica < @throttle.reports.size
+  claim identical(self, Schedule { ..old self, throttle: @throttle })
+
+  // A replica that's silent or too far behind stops new work at once.
+  claim if lag is none or (lag is some(behind) and behind > @throttle.max_lag) {
+    every later: MonotonicTime { not @throttle.allows_work(later) }
+  }
+
+  @throttle.record(replica, lag, now)
+  @throttle.is_lagging(replica, now)
+}
+
+// The first reason is the one that's kept.
+pub fn Schedule.wind_down(edit self, take reason: Stop) {
+  claim @stop is not none
+  claim identical(self, Schedule { ..old self, stop: @stop })
+
+  if @stop is none { @stop = reason }
+}
+
+pub data Status { checkpoint: Checkpoint, rows_updated: Int, stop: Stop? }
+
+pub fn Schedule.status(self) -> Status {
+  claim every key: Int {
+    if @progress.keys.has(key) and result.checkpoint.has_passed(key) { @progress.was_finished(key) }
+  }
+
+  Status { checkpoint: @progress.checkpoint(), rows_updated: @rows_updated, stop: @stop }
+}

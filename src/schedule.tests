@@ -1,0 +1,94 @@
+import ./attempts { Action }
+
+fn keys(first: Int, last: Int) -> Range { Range { first, last } }
+
+fn new_schedule(workers: Count, replica_count: Size = 0) -> Schedule {
+  Schedule.new(keys(1, 100), workers, max_attempts: 3, Throttle.new(replica_count, 5s, 3s))
+}
+
+// Takes the next step, which has to be this one.
+fn Schedule.start(edit self, action: Action, expected: Range, now: MonotonicTime) -> Attempt {
+  :start(attempt) = @next_step(now) else panic("nothing was started")
+  expect attempt.action == action and attempt.keys == expected
+  attempt
+}
+
+// Measures a batch, and starts its update.
+fn Schedule.start_batch(edit self, batch: Range, now: MonotonicTime) -> Attempt {
+  @record_outcome(@start(:measure, keys(batch.first, 100), now), :measured(batch.last), now)
+  @start(:update, batch, now)
+}
+
+test "ranges may end in any order, and workers leave when all have" {
+  now = Clock.monotonic()
+  var schedule = new_schedule(workers: 3)
+  early = schedule.start_batch(keys(1, 50), now)
+  late = schedule.start_batch(keys(51, 100), now)
+  schedule.record_outcome(late, :updated(50), now)
+  expect schedule.status().checkpoint == :resume_at(1)
+  expect schedule.next_step(now) == :wait(forever)
+
+  schedule.record_outcome(early, :updated(50), now)
+  expect schedule.status() == Status { checkpoint: :complete, rows_updated: 100, stop: none }
+  expect schedule.next_step(now) == :exit
+}
+
+test "the halves of a split come before new ranges, lowest first" {
+  now = Clock.monotonic()
+  var schedule = new_schedule(workers: 4)
+  schedule.record_outcome(schedule.start_batch(keys(1, 10), now), :failed(:timed_out), now)
+  _ = schedule.start(:update, keys(1, 5), now)
+  _ = schedule.start(:update, keys(6, 10), now)
+  _ = schedule.start(:measure, keys(11, 100), now)
+}
+
+test "even a retry waits for a lagging replica" {
+  now = Clock.monotonic()
+  var schedule = new_schedule(workers: 2, replica_count: 1)
+  expect not schedule.record_lag(0, 1s, now)
+  attempt = schedule.start_batch(keys(1, 10), now)
+  expect schedule.record_lag(0, 6s, now)
+  schedule.record_outcome(attempt, :failed(:timed_out), now)
+  expect schedule.next_step(now) == :wait(forever)
+
+  expect not schedule.record_lag(0, 1s, now)
+  _ = schedule.start(:update, keys(1, 5), now)
+}
+
+test "no more of the table is divided up while every worker's range is waiting for a retry" {
+  now = Clock.monotonic()
+  var schedule = new_schedule(workers: 2)
+  for batch in [keys(1, 10), keys(11, 20)] {
+    schedule.record_outcome(schedule.start_batch(batch, now), :failed(:unavailable("down")), now)
+  }
+
+  expect schedule.next_step(now + 400ms) == :wait(600ms)
+  _ = schedule.start(:update, keys(1, 10), now + 1s)
+}
+
+test "a key that uses up its attempts ends the run, with the checkpoint on it" {
+  var now = Clock.monotonic(), schedule = new_schedule(workers: 1)
+  schedule.record_outcome(schedule.start_batch(keys(1, 1), now), :failed(:timed_out), now)
+  for _ in 0..2 {
+    now += 1m
+    schedule.record_outcome(schedule.start(:update, keys(1, 1), now), :failed(:timed_out), now)
+  }
+
+  expect schedule.next_step(now + 1m) == :exit
+  expect schedule.status()
+    == Status { checkpoint: :resume_at(1), rows_updated: 0, stop: :gave_up(keys(1, 1), :timed_out) }
+}
+
+test "a refusal ends the run at once, but what's running still counts" {
+  now = Clock.monotonic()
+  var schedule = new_schedule(workers: 3)
+  early = schedule.start_batch(keys(1, 10), now)
+  late = schedule.start_batch(keys(11, 20), now)
+  schedule.record_outcome(late, :failed(:rejected("no")), now)
+  expect schedule.next_step(now) == :exit
+
+  schedule.wind_down(:asked)
+  schedule.record_outcome(early, :updated(10), now)
+  expect schedule.status().checkpoint == :resume_at(11)
+  expect schedule.status().stop == :gave_up(keys(11, 20), :rejected("no"))
+}
