@@ -1,0 +1,19 @@
+// What a backfill needs from the database and its replicas. Each caller sets its own time limit.
+import ./attempts { Problem }
+import ./ranges { Range }
+
+pub port Table {
+  // The lowest and the highest key, or none if the table is empty.
+  key_bounds() within forever -> found(Range?) | failed(Problem)
+
+  // The key at which a batch of this many rows ends, or the last of `keys` if they have fewer.
+  batch_end(keys: Range, rows: Int) within forever -> found(Int) | failed(Problem)
+    guarded claim if result is :found(end) { keys.has(end) }
+
+  // `updated` means that the change has been committed for all of these keys.
+  update(keys: Range) within forever -> updated(rows: Size) | failed(Problem)
+}
+
+pub port Replicas {
+  lag(replica: Size) within forever -> behind(Duration) | unknown
+}

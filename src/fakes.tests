@@ -1,0 +1,74 @@
+// A table for tests to backfill.
+import sim
+import tasks
+import ./database { Table }
+import ./ranges { Range }
+
+pub data Update { keys: Range, started_at: MonotonicTime }
+
+// What the fake table keeps. It's apart from FakeTable since a shared type's methods can't wait.
+pub shared type TableState {
+  pub keys: List<Int>,  // sorted
+  pub filled: Set<Int> = Set(),
+  pub updates: List<Update> = [],
+  pub running: Int = 0,
+  pub most_running: Int = 0,
+  pub time_per_row: Duration = 10ms,
+  pub locked: Set<Int> = Set(),  // An update that includes one of these keys hangs.
+  pub refused: Set<Int> = Set(),
+  pub is_down: Bool = false,
+}
+
+pub port Rows {
+  keys_in(keys: Range) -> List<Int>
+  begin_update(keys: Range, now: MonotonicTime) -> takes(Duration) | refused | down
+  end_update(keys: Range, is_committed: Bool)
+}
+
+pub TableState is Rows {
+  fn keys_in(self, keys: Range) -> List<Int> { @keys.filter(key => keys.first <= key <= keys.last) }
+
+  fn begin_update(edit self, keys: Range, now: MonotonicTime) -> Rows.begin_update {
+    @updates.push(Update { keys, started_at: now })
+    rows = @keys_in(keys)
+    if @is_down { return :down }
+    if rows.any(key => @refused.has(key)) { return :refused }
+
+    @running += 1
+    @most_running = max(@most_running, @running)
+    :takes(if rows.any(key => @locked.has(key)) { forever } else { @time_per_row * rows.size })
+  }
+
+  fn end_update(edit self, keys: Range, is_committed: Bool) {
+    @running -= 1
+    if is_committed { @filled.extend(@keys_in(keys)) }
+  }
+}
+
+pub data FakeTable {}
+
+pub FakeTable is Table {
+  fn key_bounds(self) -> Table.key_bounds {
+    rows = Rows.keys_in(Range { first: Int.min_value(), last: Int.max_value() })
+    first = rows.first() else return :found(none)
+    :found(Range { first, last: rows[rows.size - 1] })
+  }
+
+  fn batch_end(self, keys: Range, rows: Int) -> Table.batch_end {
+    if sim.should_fail("measure") { return :failed(:unavailable("down")) }
+    :found(Rows.keys_in(keys).get(rows - 1) else keys.last)
+  }
+
+  fn update(self, keys: Range) -> Table.update {
+    if sim.should_fail("update") { return :failed(:unavailable("down")) }
+    match Rows.begin_update(keys, Clock.monotonic()) {
+      :down => :failed(:unavailable("down"))
+      :refused => :failed(:rejected("a constraint is violated"))
+      :takes(time) => {
+        is_committed = tasks.sleep(time) is :woke
+        Rows.end_update(keys, is_committed)
+        if is_committed { :updated(Rows.keys_in(keys).size) } else { :failed(:timed_out) }
+      }
+    }
+  }
+}
