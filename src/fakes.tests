@@ -1,7 +1,7 @@
-// A table for tests to backfill.
+// A table and its replicas, for tests to backfill.
 import sim
 import tasks
-import ./database { Table }
+import ./database { Replicas, Table }
 import ./ranges { Range }
 
 pub data Update { keys: Range, started_at: MonotonicTime }
@@ -68,6 +68,34 @@ pub FakeTable is Table {
         is_committed = tasks.sleep(time) is :woke
         Rows.end_update(keys, is_committed)
         if is_committed { :updated(Rows.keys_in(keys).size) } else { :failed(:timed_out) }
+      }
+    }
+  }
+}
+
+pub type Health = behind(Duration) | refuses | hangs
+
+pub port ReplicaHealth {
+  of(replica: Size) -> Health
+}
+
+pub shared type ReplicaStates { pub states: List<Health> }
+
+pub ReplicaStates is ReplicaHealth {
+  fn of(self, replica: Size) -> Health { @states[replica] }
+}
+
+pub data FakeReplicas {}
+
+pub FakeReplicas is Replicas {
+  fn lag(self, replica: Size) -> Replicas.lag {
+    if sim.should_fail("lag") { return :unknown }
+    match ReplicaHealth.of(replica) {
+      :behind(lag) => :behind(lag)
+      :refuses => :unknown
+      :hangs => {
+        _ = tasks.sleep(forever)
+        :unknown
       }
     }
   }

@@ -1,10 +1,23 @@
 import sim
-import ./fakes { FakeTable, Rows, TableState }
+import ./fakes { FakeReplicas, FakeTable, Health, ReplicaHealth, ReplicaStates, Rows, TableState }
 
-const usual = Settings { workers: 3, batch_rows: 10, timeout: 1s, max_attempts: 4 }
+const usual = Settings {
+  workers: 3,
+  batch_rows: 10,
+  timeout: 1s,
+  max_attempts: 4,
+  replicas: ["a", "b"],
+  max_lag: 5s,
+  lag_interval: 1s,
+  lag_timeout: 2s,
+}
+
 const all_keys = Range { first: 1, last: 100 }
 
 with Rows = TableState { keys: List.filled_by(100, i => i + 1) }, Table = FakeTable {}
+
+with ReplicaHealth = ReplicaStates { states: [:behind(0s), :behind(5s)] },
+  Replicas = FakeReplicas {}
 
 test "every row is updated once, by as many workers as were asked for" {
   expect run(all_keys, usual) == Status { checkpoint: :complete, rows_updated: 100, stop: none }
@@ -54,4 +67,51 @@ test "a refused update isn't tried again" {
   expect status.checkpoint == :resume_at(11)
   expect status.stop == :gave_up(batch, :rejected("a constraint is violated"))
   expect Rows.updates.count(update => update.keys == batch) == 1
+}
+
+test "a run needs no replicas" {
+  expect run(all_keys, Settings { ..usual, replicas: [] }).checkpoint == :complete
+}
+
+test "nothing starts until every replica reports a small lag" {
+  replica = each(0, 1)
+  ReplicaHealth.states[replica] = each(Health.behind(6s), :refuses, :hangs)
+  (status, _) = tasks.all(
+    () => run(all_keys, usual),
+    () => {
+      sim.sleep(10m)
+      expect Table.batch_end never called
+      expect Rows.updates.is_empty()
+      ReplicaHealth.states[replica] = :behind(1s)
+    },
+  )
+
+  expect status.checkpoint == :complete and Rows.filled.size == 100
+}
+
+// Trouble is seen at the next question, or for a replica that hangs, when that times out.
+table Trouble | health: Health | seen_within: Duration {
+  lags        | :behind(1h)    | 1s
+  refuses     | :refuses       | 1s
+  hangs       | :hangs         | 3s
+}
+
+test "a run pauses when a replica gets into trouble, and lets its running updates end" {
+  sim.set_max_delay(0ms)
+  trouble = each(Trouble.all)
+  Rows.time_per_row = 70ms
+  (status, _) = tasks.all(
+    () => run(all_keys, Settings { ..usual, workers: 1 }),
+    () => {
+      sim.sleep(1.5s)
+      ReplicaHealth.states[1] = trouble.health
+      seen_by = Clock.monotonic() + trouble.seen_within
+      sim.sleep(1m)
+      expect Rows.updates.all(update => update.started_at <= seen_by)
+      expect Rows.filled.size == Rows.updates.size * 10 and Rows.filled.size < 100
+      ReplicaHealth.states[1] = :behind(0s)
+    },
+  )
+
+  expect status == Status { checkpoint: :complete, rows_updated: 100, stop: none }
 }
