@@ -1,7 +1,9 @@
-// A table and its replicas, for tests to backfill.
+// A table, its replicas and a place for checkpoints, for tests to run a backfill on.
 import sim
 import tasks
+import ./checkpoints { Checkpoints }
 import ./database { Replicas, Table }
+import ./progress { Checkpoint }
 import ./ranges { Range }
 
 pub data Update { keys: Range, started_at: MonotonicTime }
@@ -23,6 +25,7 @@ pub port Rows {
   keys_in(keys: Range) -> List<Int>
   begin_update(keys: Range, now: MonotonicTime) -> takes(Duration) | refused | down
   end_update(keys: Range, is_committed: Bool)
+  lowest_unfilled() -> Int?
 }
 
 pub TableState is Rows {
@@ -43,6 +46,8 @@ pub TableState is Rows {
     @running -= 1
     if is_committed { @filled.extend(@keys_in(keys)) }
   }
+
+  fn lowest_unfilled(self) -> Int? { @keys.first_where(key => not @filled.has(key)) }
 }
 
 pub data FakeTable {}
@@ -98,5 +103,20 @@ pub FakeReplicas is Replicas {
         :unknown
       }
     }
+  }
+}
+
+pub shared type FakeCheckpoints { pub saved: Checkpoint? = none, pub is_full: Bool = false }
+
+pub FakeCheckpoints is Checkpoints {
+  fn save(edit self, checkpoint: Checkpoint) -> Checkpoints.save {
+    // In every test, no checkpoint may pass a row that the table hasn't filled in.
+    if Rows.lowest_unfilled() is some(key) {
+      expect checkpoint is :resume_at(start) and start <= key
+    }
+
+    if @is_full or sim.should_fail("save") { return :failed("the disk is full") }
+    @saved = checkpoint
+    :saved
   }
 }

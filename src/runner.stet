@@ -2,10 +2,16 @@
 // checkpoint. They share one Schedule, which makes all the decisions.
 import tasks
 import ./attempts { Attempt, Outcome }
+import ./checkpoints { Checkpoints }
 import ./database { Replicas, Table }
+import ./progress { Checkpoint }
 import ./ranges { Range }
 import ./schedule { Count, Schedule, Status }
 import ./throttle { Throttle }
+
+const save_interval = 1s
+const progress_interval = 10s
+pub const save_timeout = 30s
 
 pub data Settings {
   workers: Count,
@@ -18,7 +24,9 @@ pub data Settings {
   lag_timeout: Duration,
 }
 
-shared port Board = Schedule { next_step, record_outcome, record_lag, status }
+pub data CantSave { reason: Text }
+
+shared port Board = Schedule { next_step, record_outcome, record_lag, wind_down, status }
 
 // Wakes the free workers. It has to follow each change that could give one something to do.
 const board_changed = tasks.Notify.new()
@@ -105,19 +113,90 @@ fn watch_replica(replica: Size, settings: Settings) {
   }
 }
 
+fn save(checkpoint: Checkpoint) {
+  claim before Checkpoints.save(written) { written == checkpoint }
+  claim if succeeds { Checkpoints.save(checkpoint) returned :saved }
+
+  match tasks.limit_waits(save_timeout, () => Checkpoints.save(checkpoint)) {
+    :saved => {}
+    :failed(reason) => fail CantSave { reason }
+    :timed_out | :canceled | :malformed => fail CantSave { reason: "the save didn't finish" }
+  }
+}
+
+// Saving as the run goes limits what a crash can cost. Work that can't be recorded would only have
+// to be repeated, so a failed save ends the run.
+fn keep_saving() {
+  claim before save(checkpoint) {
+    last Board.status returned status and status.checkpoint == checkpoint
+  }
+
+  var last_saved: Checkpoint? = none
+  loop {
+    checkpoint = Board.status().checkpoint
+    if checkpoint != last_saved {
+      save(checkpoint) catch e {
+        if tasks.is_canceled() { return }
+        Board.wind_down(:cant_save(e.reason))
+        board_changed.wake_all()
+        return
+      }
+
+      last_saved = checkpoint
+    }
+
+    if tasks.sleep(save_interval) is not :woke { return }
+  }
+}
+
+fn log_progress(keys: Range) {
+  while tasks.sleep(progress_interval) is :woke {
+    status = Board.status()
+    if status.checkpoint is :resume_at(key) {
+      Log.line("{status.rows_updated} rows updated, checkpoint at key {key} of {keys.last}")
+    }
+  }
+}
+
+fn wind_down_when_canceled() {
+  _ = tasks.sleep(forever)
+  Board.wind_down(:asked)
+  board_changed.wake_all()
+}
+
+fn run_tasks(keys: Range, settings: Settings) -> Status {
+  // What's saved always comes from the schedule, and a result is never ahead of what's saved.
+  claim before save(checkpoint) {
+    any Board.status returned status { status.checkpoint == checkpoint }
+  }
+
+  claim if succeeds { save(result.checkpoint) returned _ }
+
+  // A cancel doesn't reach the workers, so that their statements can finish. It only ends the tasks
+  // beside them, which also end when the workers do.
+  status = tasks.cancel_when(
+    () => {
+      tasks.uncanceled(forever, () => tasks.each_index(settings.workers, _ => work(settings)))
+      Board.status()
+    },
+    () => _ = tasks.all(
+      wind_down_when_canceled,
+      () => tasks.each_index(settings.replicas.size, replica => watch_replica(replica, settings)),
+      keep_saving,
+      () => log_progress(keys),
+    ),
+  )
+
+  tasks.uncanceled(save_timeout, () => save(status.checkpoint))
+  status
+}
+
+// Updates these keys, and saves how far it got. Canceling the calling task tells it to stop.
 pub fn run(keys: Range, settings: Settings) -> Status {
   // A report lasts until the next one is overdue.
   report_lifetime = settings.lag_interval + settings.lag_timeout
   throttle = Throttle.new(settings.replicas.size, settings.max_lag, report_lifetime)
   with Board = Schedule.new(keys, settings.workers, settings.max_attempts, throttle) {
-    tasks.cancel_when(
-      () => tasks.each_index(settings.workers, _ => work(settings)),
-      () => {
-        tasks.each_index(settings.replicas.size, replica => watch_replica(replica, settings))
-        _ = tasks.sleep(forever)  // With no replicas, ending here would cancel the workers.
-      },
-    )
-
-    Board.status()
+    run_tasks(keys, settings)
   }
 }

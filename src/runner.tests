@@ -1,5 +1,7 @@
 import sim
-import ./fakes { FakeReplicas, FakeTable, Health, ReplicaHealth, ReplicaStates, Rows, TableState }
+import ./fakes {
+  FakeCheckpoints, FakeReplicas, FakeTable, Health, ReplicaHealth, ReplicaStates, Rows, TableState,
+}
 
 const usual = Settings {
   workers: 3,
@@ -15,6 +17,7 @@ const usual = Settings {
 const all_keys = Range { first: 1, last: 100 }
 
 with Rows = TableState { keys: List.filled_by(100, i => i + 1) }, Table = FakeTable {}
+with Checkpoints = FakeCheckpoints {}
 
 with ReplicaHealth = ReplicaStates { states: [:behind(0s), :behind(5s)] },
   Replicas = FakeReplicas {}
@@ -114,4 +117,54 @@ test "a run pauses when a replica gets into trouble, and lets its running update
   )
 
   expect status == Status { checkpoint: :complete, rows_updated: 100, stop: none }
+}
+
+test "the checkpoint is saved while the run goes on, but not past a slow range" {
+  Rows.locked.add(37)
+  _ = tasks.all(
+    () => run(all_keys, Settings { ..usual, timeout: 1m }),
+    () => {
+      sim.sleep(30s)
+      expect Rows.filled.size == 90
+      expect Checkpoints.saved == :resume_at(31)
+      Rows.locked.clear()
+    },
+  )
+
+  expect Checkpoints.saved == :complete
+}
+
+test "when told to stop, it starts nothing, lets its updates end and saves its place" {
+  Rows.time_per_row = 80ms
+  status = tasks.cancel_when(() => run(all_keys, usual), () => sim.sleep(1.2s))
+  expect status == Status { checkpoint: :resume_at(61), rows_updated: 60, stop: :asked }
+  expect Rows.updates.size == 6
+  expect Checkpoints.saved == :resume_at(61)
+}
+
+test "a stop doesn't wait for a replica or for a retry" {
+  if each(true, false) { ReplicaHealth.states[0] = :hangs } else { Rows.is_down = true }
+  began = Clock.monotonic()
+  status = tasks.cancel_when(() => run(all_keys, usual), () => sim.sleep(4s))
+  expect status == Status { checkpoint: :resume_at(1), rows_updated: 0, stop: :asked }
+  expect Clock.monotonic() - began < 4.1s
+}
+
+test "an update that times out during a stop is left for the restart" {
+  Rows.locked.add(15)
+  status = tasks.cancel_when(() => run(all_keys, usual), () => sim.sleep(900ms))
+  expect status == Status { checkpoint: :resume_at(11), rows_updated: 90, stop: :asked }
+}
+
+test "a run that can't save its place ends, and says so" {
+  Checkpoints.is_full = true
+  expect run(all_keys, usual) fails CantSave { reason: "the disk is full" }
+  expect Rows.filled.size < 100
+}
+
+test "one failed save ends the run, which then saves its place" {
+  Checkpoints.save.answer_next(:failed("the disk is full"))
+  status = run(all_keys, usual)
+  expect status.stop == :cant_save("the disk is full")
+  expect Checkpoints.saved == status.checkpoint
 }
