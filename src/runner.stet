@@ -1,7 +1,7 @@
 // Runs a backfill: a task for each worker, a task for each replica, and one that saves the
 // checkpoint. They share one Schedule, which makes all the decisions.
 import tasks
-import ./attempts { Attempt, Outcome }
+import ./attempts { Attempt, Outcome, Problem }
 import ./checkpoints { Checkpoints }
 import ./database { Replicas, Table }
 import ./progress { Checkpoint }
@@ -191,12 +191,37 @@ fn run_tasks(keys: Range, settings: Settings) -> Status {
   status
 }
 
-// Updates these keys, and saves how far it got. Canceling the calling task tells it to stop.
-pub fn run(keys: Range, settings: Settings) -> Status {
+fn run(keys: Range, settings: Settings) -> Status {
   // A report lasts until the next one is overdue.
   report_lifetime = settings.lag_interval + settings.lag_timeout
   throttle = Throttle.new(settings.replicas.size, settings.max_lag, report_lifetime)
   with Board = Schedule.new(keys, settings.workers, settings.max_attempts, throttle) {
     run_tasks(keys, settings)
   }
+}
+
+fn key_bounds(timeout: Duration) -> Range? {
+  claim if succeeds {
+    last Table.key_bounds returned :found(bounds) and bounds == result
+  }
+
+  match tasks.limit_waits(timeout, () => Table.key_bounds()) {
+    :found(bounds) => bounds
+    :failed(problem) => fail problem
+    :timed_out | :canceled => fail Problem.timed_out
+    :malformed => fail Problem.unavailable("its answer made no sense")
+  }
+}
+
+// Updates the rows that the saved checkpoint hasn't passed, or all of them if there's none, and
+// saves how far it got. Canceling the calling task tells it to stop.
+pub fn backfill(saved: Checkpoint?, settings: Settings) -> Status {
+  start = saved else :resume_at(Int.min_value())
+  if key_bounds(settings.timeout) is some(bounds) and start.keys_left(bounds) is some(keys) {
+    Log.line("updating {keys}")
+    return run(keys, settings)
+  }
+
+  tasks.uncanceled(save_timeout, () => save(:complete))
+  Status { checkpoint: :complete, rows_updated: 0, stop: none }
 }

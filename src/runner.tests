@@ -168,3 +168,89 @@ test "one failed save ends the run, which then saves its place" {
   expect status.stop == :cant_save("the disk is full")
   expect Checkpoints.saved == status.checkpoint
 }
+
+test "a restart begins at the checkpoint" {
+  Rows.filled.extend(Rows.keys[..40])
+  expect backfill(:resume_at(41), usual)
+    == Status { checkpoint: :complete, rows_updated: 60, stop: none }
+  expect Rows.updates[0].keys == Range { first: 41, last: 50 }
+}
+
+test "an empty table, or one with nothing past the checkpoint, is complete at once" {
+  saved = each<Checkpoint?>(none, :resume_at(101), :complete)
+  if saved is none { Rows.keys = [] } else { Rows.filled.extend(Rows.keys) }
+  expect backfill(saved, usual).checkpoint == :complete
+  expect Rows.updates.is_empty() and Checkpoints.saved == :complete
+}
+
+test "a table that can't be read isn't taken for an empty one" {
+  Table.key_bounds.answer_next(
+    each(
+      :timed_out,
+      :malformed,
+      :failed(:timed_out),
+      :failed(:unavailable("down")),
+      :failed(:rejected("no")),
+    )
+  )
+  expect backfill(none, usual) fails _
+  expect Checkpoints.saved is none
+}
+
+test "a measurement that times out is tried again, and one that's refused ends the run" {
+  Table.batch_end.answer_next(:failed(:rejected("no")))
+  expect backfill(none, usual).stop == :gave_up(all_keys, :rejected("no"))
+
+  Table.batch_end.answer_next(:failed(:timed_out))
+  expect backfill(none, usual).checkpoint == :complete
+}
+
+// Runs from the saved checkpoint, and tells the run to stop after this long.
+fn run_for(time: Duration, settings: Settings) {
+  status = tasks.cancel_when(
+    () => backfill(Checkpoints.saved, settings),
+    () => sim.sleep(time),
+  ) catch _ {
+    return
+  }
+
+  if status.checkpoint is :complete { expect Rows.lowest_unfilled() is none }
+}
+
+test "whatever fails and whenever it's stopped, a restart fills in the rest" {
+  Rows.keys = [1, 2, 3, 5, 8, 13, 21, 34]
+  Rows.time_per_row = 400ms  // A full batch times out.
+  settings = Settings { ..usual, batch_rows: 3, replicas: ["a"] }
+  stop_after = each(500ms, 1.5s, 1h)
+  simulate(() => sim.with_crashes(() => run_for(stop_after, settings)))
+
+  expect backfill(Checkpoints.saved, settings).checkpoint == :complete
+  expect Rows.lowest_unfilled() is none
+}
+
+type Few = Int where 1 <= it <= 5
+type Tenths = Int where 0 <= it <= 30
+
+test "any table is filled in, through stops, locks and lag" (
+  keys: Set<Int>,
+  workers: Few,
+  batch_rows: Few,
+  runs: List<(Tenths, u8, Bool)>,
+) {
+  Rows.keys = keys.keys().sorted()
+  Rows.time_per_row = 300ms
+  settings = Settings { ..usual, workers, batch_rows }
+  for (tenths, locked_at, is_lagging) in runs {
+    if Rows.keys.get(locked_at % 8) is some(key) { Rows.locked.add(key) }
+    ReplicaHealth.states[0] = :behind(if is_lagging { 1h } else { 0s })
+    updates_before = Rows.updates.size
+    run_for(100ms * tenths, settings)
+    if is_lagging { expect Rows.updates.size == updates_before }
+  }
+
+  Rows.locked.clear()
+  ReplicaHealth.states[0] = :behind(0s)
+  expect backfill(Checkpoints.saved, settings).checkpoint == :complete
+  expect Rows.lowest_unfilled() is none
+  expect Rows.most_running <= workers
+}
