@@ -1,6 +1,45 @@
 // Where the checkpoint is kept between runs.
+import io
+import json { Json }
+import ./job { Job }
 import ./progress { Checkpoint }
 
 pub port Checkpoints {
   save(checkpoint: Checkpoint) keeps within forever -> saved | failed(Text)
+}
+
+data Saved { job: Job, checkpoint: Checkpoint }
+
+Saved is Json { is_saved = true }
+
+// A checkpoint reads back as it was written, whatever its key.
+claim every saved: Saved { json.try_decode<Saved>(json.encode(saved)) == saved }
+
+pub type Unusable = in_use | damaged(Text) | other_job(Job)
+
+// A job's state folder, which no other run can open while this value lasts.
+pub type StateFolder { file: Path, job: Job, lock: io.Lock }
+
+pub fn StateFolder.open(folder: Path, take job: Job) -> StateFolder {
+  io.make_folders(folder)
+  lock = io.lock("{folder}/", wait: 0s) catch io.Error { reason: :busy, .. } {
+    fail Unusable.in_use
+  }
+
+  StateFolder { file: "{folder}/checkpoint.json", job, lock }
+}
+
+// Returns none if the job has never run.
+pub fn StateFolder.load(self) -> Checkpoint? {
+  contents = io.read(@file) catch io.Error { reason: :missing, .. } { return none }
+  saved = json.decode_strict<Saved>(contents) catch e { fail Unusable.damaged("{e}") }
+  if saved.job != @job { fail Unusable.other_job(saved.job) }
+  saved.checkpoint
+}
+
+pub StateFolder is Checkpoints {
+  fn save(self, checkpoint: Checkpoint) -> Checkpoints.save {
+    io.save(@file, json.encode(Saved { job: @job, checkpoint })) catch e { return :failed("{e}") }
+    :saved
+  }
 }

@@ -1,0 +1,62 @@
+import system { FakeDisk }
+
+with Fs, Disk, FileInfo, FileControl = FakeDisk.new()
+
+const orders = Job {
+  database: "db:5432/shop",
+  table: "orders",
+  key: "id",
+  assignments: "cents = price * 100",
+  condition: none,
+}
+
+fn save_for(job: Job, checkpoint: Checkpoint) {
+  with Checkpoints = StateFolder.open("state", job) {
+    expect Checkpoints.save(checkpoint) == :saved
+  }
+}
+
+fn load_for(job: Job) -> Checkpoint? { StateFolder.open("state", job).load() }
+
+test "a job that has never run has no checkpoint" { expect load_for(orders) is none }
+
+test "the latest checkpoint is the one that's loaded" (earlier: Checkpoint, later: Checkpoint) {
+  save_for(orders, earlier)
+  save_for(orders, later)
+  expect load_for(orders) == later
+}
+
+test "another job's checkpoint is refused, since it would skip rows" {
+  save_for(orders, :resume_at(500))
+  other = each(
+    Job { ..orders, database: "staging:5432/shop" },
+    Job { ..orders, table: "refunds" },
+    Job { ..orders, key: "number" },
+    Job { ..orders, assignments: "tax = 0" },
+    Job { ..orders, condition: "cents is null" },
+  )
+  expect load_for(other) fails Unusable.other_job(_)
+}
+
+test "a damaged checkpoint is refused" {
+  save_for(orders, :resume_at(500))
+  whole = io.read("state/checkpoint.json")
+  io.save("state/checkpoint.json", whole[..each(0, whole.size / 2, whole.size - 3)])
+  expect load_for(orders) fails Unusable.damaged(_)
+}
+
+test "a folder is used by one run at a time" {
+  first = StateFolder.open("state", orders)
+  expect load_for(orders) fails Unusable.in_use
+  _ = take first
+  expect load_for(orders) is none
+}
+
+test "a save that fails says why" {
+  with Checkpoints = StateFolder.open("state", orders) {
+    Disk.write_at.answer_next(:failed(:full))
+    expect Checkpoints.save(:complete) is :failed(_)
+  }
+
+  expect load_for(orders) is none
+}
