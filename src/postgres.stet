@@ -1,0 +1,125 @@
+// The table and its replicas, on PostgreSQL.
+import error
+import sql
+import tasks
+import server/db
+import ./attempts { Problem }
+import ./database { Table }
+import ./job { Job }
+import ./ranges { Range }
+
+// The database library doesn't pass on the server's own words, which may hold a row's data.
+table meaning_of(sqlstate: Str) -> Str? {
+  "22012" => "division by zero"
+  "25006" => "the database is read-only"
+  "42501" => "permission denied"
+  "42601" => "syntax error"
+  "42703" => "no such column"
+  "42804" => "a value has the wrong type"
+  "42883" => "no such function or operator"
+  "42P01" => "no such table"
+  else    => none
+}
+
+fn problem_of(e: error.Error) -> Problem {
+  // The caller's own deadline is reported like an outage. The server's time limits are `:slow`.
+  if tasks.is_canceled() or e.cause is :slow { return :timed_out }
+
+  words = meaning_of(e.code) else e.operator_message()
+  reason: Text = if e.code.is_empty() { words } else { "{words} (SQLSTATE {e.code})" }
+  if e.retry_advice() is :permanent { :rejected(reason) } else { :unavailable(reason) }
+}
+
+pub type PostgresTable {
+  database: read db.Database,
+  table: Sql,
+  quoted_table: Text,  // the same name, to send as a value
+  key: Sql,
+  assignments: Sql,
+  condition: Sql,
+}
+
+pub fn PostgresTable.new(database: db.Database, job: Job) -> PostgresTable {
+  // A line break ends any comment in the operator's SQL, which would otherwise hide what follows.
+  PostgresTable {
+    database,
+    table: Sql.join(job.table.split('.').map(name => sql.any_name(name)), "."),
+    quoted_table: job.table.split('.').map(name => "\"{name}\"").join("."),
+    key: sql.any_name(job.key),
+    assignments: sql.any_sql("{job.assignments}\n"),
+    condition: sql.any_sql("{job.condition else "true"}\n"),
+  }
+}
+
+data Survey is sql.Row { key_type: Text, has_null_key: Bool, hides_rows: Bool }
+data Bounds is sql.Row { first: Int?, last: Int? }
+
+// Returns why ranges of whole numbers would miss some of the table's rows, if they would.
+fn Survey.objection(self) -> Text? {
+  if @key_type is not "smallint" | "integer" | "bigint" {
+    "the key has to be a smallint, an integer or a bigint, but it's {@key_type}"
+  } else if @has_null_key {
+    "some rows have a null key"
+  } else if @hides_rows {
+    "row-level security may hide some rows from this user"
+  } else {
+    none
+  }
+}
+
+fn PostgresTable.read_one<R: sql.Row + Owned>(self, query: Sql) -> R? {
+  with db.Db = @database { db.one<R>(db.unchecked(query)) }
+}
+
+pub PostgresTable is Table {
+  fn key_bounds(self) -> Table.key_bounds {
+    survey = @read_one<Survey>("""
+      select pg_typeof((select {@key} from {@table} limit 0))::text as key_type,
+        exists (select from {@table} where {@key} is null) as has_null_key,
+        row_security_active({@quoted_table}::text) as hides_rows
+      """) catch e {
+      return :failed(problem_of(e))
+    }
+
+    if (survey else panic("a select with no from has a row")).objection() is some(reason) {
+      return :failed(:rejected(reason))
+    }
+
+    bounds = @read_one<Bounds>(
+      "select min({@key}) as first, max({@key}) as last from {@table}"
+    ) catch e {
+      return :failed(problem_of(e))
+    }
+
+    some(Bounds { first: some(first), last: some(last) }) = bounds else return :found(none)
+    :found(Range { first, last })
+  }
+
+  // This leaves out the job's condition, so that it reads only the index, and only one batch of it.
+  fn batch_end(self, keys: Range, rows: Int) -> Table.batch_end {
+    end = @read_one<Int>("""
+      select {@key} from {@table} where {@key} between {keys.first} and {keys.last}
+      order by 1 offset {rows - 1} limit 1
+      """) catch e {
+      return :failed(problem_of(e))
+    }
+
+    :found(end else keys.last)
+  }
+
+  fn update(self, keys: Range) -> Table.update {
+    statement: Sql = """
+      update {@table} set {@assignments}
+      where {@key} between {keys.first} and {keys.last} and ({@condition})
+      """
+
+    // The library cancels a late statement at the server only if it's in a transaction.
+    rows = with db.Db = @database {
+      db.transaction(tx => tx.execute_and_count(db.unchecked(statement))) catch e {
+        return :failed(problem_of(e))
+      }
+    }
+
+    :updated(rows)
+  }
+}

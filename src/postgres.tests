@@ -1,0 +1,101 @@
+// These tests run on a real Postgres.
+import fake_net
+import server/test_db
+
+const schema: Sql = """
+  create schema shop;
+  create table shop."Orders" (id bigint primary key, price int, cents int check (cents >= 0), weight numeric);
+  insert into shop."Orders" (id, price) values (-9223372036854775808, 1), (2, 2), (3, 3), (50, 4), (9223372036854775807, 5)
+  """
+
+with fake_net.Network = test_db.network(),
+  Net = fake_net.FakeNet {},
+  test_db.TestDb = test_db.new([], existing: [schema])
+
+const orders = Job {
+  database: "",
+  table: "shop.Orders",
+  key: "id",
+  assignments: "cents = price * 100",
+  condition: none,
+}
+
+fn keys(first: Int, last: Int) -> Range { Range { first, last } }
+
+fn on_table<R: Copy + Owned>(job: Job, f: fn(PostgresTable) -> R) -> R {
+  test_db.connect(db.all_read_committed(), database => f(PostgresTable.new(database, job)))
+}
+
+fn execute(statement: Sql) {
+  test_db.connect(database => with db.Db = database { _ = db.execute(db.unchecked(statement)) })
+}
+
+fn cents() -> List<Int?> {
+  test_db.connect(database => with db.Db = database {
+    db.all<Int?>(db.unchecked("select cents from shop.\"Orders\" order by id"))
+  })
+}
+
+test "the bounds are the lowest and the highest key" {
+  expect on_table(orders, table => table.key_bounds())
+    == :found(keys(Int.min_value(), Int.max_value()))
+  execute("delete from shop.\"Orders\"")
+  expect on_table(orders, table => table.key_bounds()) == :found(none)
+}
+
+test "a table whose rows could be missed is refused" {
+  expect on_table(Job { ..orders, key: "weight" }, table => table.key_bounds())
+    == :failed(:rejected("the key has to be a smallint, an integer or a bigint, but it's numeric"))
+  expect on_table(Job { ..orders, key: "cents" }, table => table.key_bounds())
+    == :failed(:rejected("some rows have a null key"))
+
+  execute("alter table shop.\"Orders\" enable row level security, force row level security")
+  expect on_table(orders, table => table.key_bounds())
+    == :failed(:rejected("row-level security may hide some rows from this user"))
+}
+
+test "a batch ends at its last row, or at the end of the keys" {
+  expect on_table(orders, table => table.batch_end(keys(2, 99), 1)) == :found(2)
+  expect on_table(orders, table => table.batch_end(keys(2, 99), 3)) == :found(50)
+  expect on_table(orders, table => table.batch_end(keys(2, 99), 4)) == :found(99)
+}
+
+test "an update includes both ends of its range, and nothing else" {
+  expect on_table(orders, table => table.update(keys(2, 50))) == :updated(3)
+  expect cents() == [none, 200, 300, 400, none]
+}
+
+test "a comment or an `or` in the operator's SQL doesn't widen an update" {
+  job = Job {
+    ..orders,
+    assignments: "cents = 7 -- why",
+    condition: "price = 2 or price > 3 -- why",
+  }
+
+  expect on_table(job, table => table.update(keys(2, 50))) == :updated(2)
+  expect cents() == [none, 7, none, 7, none]
+}
+
+test "a bad row is a refusal, and leaves its whole range as it was" {
+  expect on_table(
+    Job { ..orders, assignments: "cents = 100 / (4 - price)" },
+    table => table.update(keys(2, 50)),
+  ) == :failed(:rejected("division by zero (SQLSTATE 22012)"))
+  expect cents() == [none, none, none, none, none]
+}
+
+table Raised        | sqlstate: Str | is_timeout: Bool {
+  statement_timeout | "57014"       | true
+  lock_timeout      | "55P03"       | true
+  disk_full         | "53100"       | false
+}
+
+test "the server's own time limits are timeouts, and its passing troubles are outages" {
+  raised = each(Raised.all)
+  execute(
+    "create function fail_with(code text) returns int language plpgsql as 'begin raise using errcode = code; end'"
+  )
+  job = Job { ..orders, assignments: "cents = fail_with('{raised.sqlstate}')" }
+  :failed(problem) = on_table(job, table => table.update(keys(2, 2))) else panic("it should fail")
+  expect if raised.is_timeout { problem is :timed_out } else { problem is :unavailable(_) }
+}
