@@ -4,7 +4,7 @@ import sql
 import tasks
 import server/db
 import ./attempts { Problem }
-import ./database { Table }
+import ./database { Replicas, Table }
 import ./job { Job }
 import ./ranges { Range }
 
@@ -121,5 +121,38 @@ pub PostgresTable is Table {
     }
 
     :updated(rows)
+  }
+}
+
+pub type PostgresReplicas { pub primary: read db.Database, pub replicas: [db.Database] }
+
+data Position is sql.Row { wal: Text, at: Moment }
+
+// A replica can't tell by itself whether it's up to date or cut off, so it's compared with the
+// primary. If it has replayed all that the primary had written, it has no lag. Otherwise its lag is
+// the age of the last commit that it replayed. Both of those times are from the primary's clock.
+fn measure_lag(primary: db.Database, replica: db.Database) -> Duration? {
+  position = try with db.Db = primary {
+    db.one<Position>(
+      db.unchecked("select pg_current_wal_flush_lsn()::text as wal, clock_timestamp() as at")
+    )
+  }
+
+  // This has no row if the server isn't a standby, as after a promotion, or can't give an age.
+  with db.Db = replica {
+    db.one<Duration>(db.unchecked("""
+      select lag from (
+        select case when pg_last_wal_replay_lsn() >= {position.wal}::text::pg_lsn then interval '0'
+          else {position.at} - pg_last_xact_replay_timestamp() end as lag
+      ) standby
+      where pg_is_in_recovery() and lag >= interval '0'
+      """))
+  }
+}
+
+pub PostgresReplicas is Replicas {
+  fn lag(self, replica: Size) -> Replicas.lag {
+    lag = measure_lag(@primary, @replicas[replica]) catch _ { return :unknown }
+    :behind(lag else return :unknown)
   }
 }

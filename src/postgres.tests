@@ -99,3 +99,43 @@ test "the server's own time limits are timeouts, and its passing troubles are ou
   :failed(problem) = on_table(job, table => table.update(keys(2, 2))) else panic("it should fail")
   expect if raised.is_timeout { problem is :timed_out } else { problem is :unavailable(_) }
 }
+
+// Plays both servers, with functions that hide Postgres's own. The primary is at position 0/200,
+// and it's noon there.
+fn lag_of(is_standby: Str, position: Str, last_commit: Str) -> Replicas.lag {
+  for (name, result, value) in [
+    ("clock_timestamp", "timestamptz", "'2027-01-01 12:00Z'"),
+    ("pg_current_wal_flush_lsn", "pg_lsn", "'0/200'"),
+    ("pg_is_in_recovery", "bool", is_standby),
+    ("pg_last_wal_replay_lsn", "pg_lsn", position),
+    ("pg_last_xact_replay_timestamp", "timestamptz", last_commit),
+  ] {
+    execute(
+      sql.any_sql(
+        "create or replace function shop.{name}() returns {result} return {value}::{result}"
+      )
+    )
+  }
+
+  execute("alter role current_user set search_path = shop, pg_catalog")
+  test_db.connect(database => {
+    servers: List<db.Database> = [database]
+    PostgresReplicas { primary: servers[0], replicas: servers }.lag(0)
+  })
+}
+
+test "a replica that's behind lags by the age of its last commit" {
+  expect lag_of("true", "'0/1FF'", "'2027-01-01 11:59:53Z'") == :behind(7s)
+  expect lag_of("true", "'0/1FF'", "'2026-12-30 12:00Z'") == :behind(48h)
+}
+
+test "a replica of an idle primary has no lag, however old its last commit is" {
+  expect lag_of("true", "'0/200'", "'2026-01-01 12:00Z'") == :behind(0s)
+  expect lag_of("true", "'0/1000'", "null") == :behind(0s)
+}
+
+test "a server that isn't a standby, or has no believable age to give, has no known lag" {
+  expect lag_of("false", "'0/200'", "'2027-01-01 12:00Z'") == :unknown
+  expect lag_of("true", "'0/1FF'", "null") == :unknown
+  expect lag_of("true", "'0/1FF'", "'2027-01-01 12:05Z'") == :unknown
+}
