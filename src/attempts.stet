@@ -25,7 +25,7 @@ pub Problem is Shown {
     match self {
       :timed_out => "timed out"
       :unavailable(reason) => "the database is unavailable: {reason}"
-      :rejected(reason) => "the database refused: {reason}"
+      :rejected(reason) => reason
     }
   }
 }

@@ -17,6 +17,16 @@ claim every saved: Saved { json.try_decode<Saved>(json.encode(saved)) == saved }
 
 pub type Unusable = in_use | damaged(Text) | other_job(Job)
 
+pub Unusable is Shown {
+  fn text(self) -> Text {
+    match self {
+      :in_use => "another run is using it"
+      :damaged(reason) => "its checkpoint is damaged: {reason}"
+      :other_job(job) => "its checkpoint is for another job: {json.encode(job)}"
+    }
+  }
+}
+
 // A job's state folder, which no other run can open while this value lasts.
 pub type StateFolder { file: Path, job: Job, lock: io.Lock }
 

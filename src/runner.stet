@@ -102,7 +102,7 @@ fn watch_replica(replica: Size, settings: Settings) {
 
     if is_lagging != was_lagging {
       Log.line(match lag {
-        none => "pausing: replica {name} won't report its lag"
+        none => "pausing: the lag of replica {name} is unknown"
         some(behind) if is_lagging => "pausing: replica {name} is {behind} behind"
         some(_) => "replica {name} has caught up"
       })
