@@ -22,7 +22,7 @@ pub Unusable is Shown {
     match self {
       :in_use => "another run is using it"
       :damaged(reason) => "its checkpoint is damaged: {reason}"
-      :other_job(job) => "its checkpoint is for another job: {json.encode(job)}"
+      :other_job(job) => "its checkpoint is for another job, {json.encode(job)}. Use another folder, or delete this one to start over."
     }
   }
 }

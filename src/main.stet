@@ -67,7 +67,9 @@ fn server_name(url: settings.Postgres) -> Text { "{url.host}:{url.port}" }
 
 fn open_database(url: settings.Postgres, workers: Workers) -> db.Database {
   var database = db.open(url, db.all_read_committed())
-  database.set_max_connections(workers + 2)  // The library keeps two for reads.
+
+  // The library keeps two for reads, and warns of a pool that has fewer than four.
+  database.set_max_connections(max(workers + 2, 4))
   database.set_transaction_timeout(forever)  // Each call has a limit from the command line.
   database.max_attempts = 1  // Retries have to go through the schedule, which knows about lag.
   database

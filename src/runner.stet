@@ -1,5 +1,6 @@
 // Runs a backfill: a task for each worker, a task for each replica, and one that saves the
 // checkpoint. They share one Schedule, which makes all the decisions.
+import system
 import tasks
 import ./attempts { Attempt, Outcome, Problem }
 import ./checkpoints { Checkpoints }
@@ -70,7 +71,9 @@ fn work(settings: Settings) {
         Board.record_outcome(attempt, outcome, Clock.monotonic())
         board_changed.wake_all()
         if outcome is :failed(problem) {
-          Log.line("couldn't {attempt.action} {attempt.keys}: {problem}")
+          Log.line(
+            "couldn't {attempt.action} {attempt.keys}: {system.unquoted_line(problem.text())}"
+          )
         }
       }
     }
