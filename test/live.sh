@@ -1,0 +1,102 @@
+#!/bin/sh
+# Runs the built program on a real Postgres, in real time, through a lagging replica, a locked row,
+# SIGTERM and SIGKILL. DATABASE_URL names an empty database.
+set -eu
+
+sql() { psql -XqAt -v ON_ERROR_STOP=1 "$DATABASE_URL" -c "$1"; }
+fail() { echo "$1"; cat err; exit 1; }
+expect() { [ "$2" = "$3" ] || fail "$1: expected $3, but got $2"; }
+rows_left() { sql "select count(*) from orders where cents is null"; }
+
+# Waits up to a minute for a command to succeed.
+await() {
+  for _ in $(seq 600); do
+    if "$@"; then return; fi
+    sleep 0.1
+  done
+  fail "gave up waiting for: $*"
+}
+is_true() { [ "$(sql "select $1")" = t ]; }
+has_saved() { grep -qs "\"resume_at\":$1}" state/checkpoint.json; }
+
+start() {
+  : > err  # Otherwise the last run's messages could be taken for this one's.
+  "$PROGRAM" orders --set 'cents = price * 100' --state state --batch 64 "$@" > out 2> err &
+  pid=$!
+}
+finish() {
+  code=0
+  wait "$pid" || code=$?
+  pid=
+  expect "exit code" "$code" "$1"
+}
+
+pid=
+trap '[ -z "$pid" ] || kill -9 "$pid"' EXIT
+touch err
+
+# The same server plays the replica, in sessions where these functions hide Postgres's own.
+sql "
+  create table orders (id bigint primary key, price int not null, cents int);
+  insert into orders (id, price) select n, n from generate_series(1, 5000) n;
+  create schema standby;
+  create table standby.delay as select interval '1 minute' as lag;
+  create function standby.pg_is_in_recovery() returns bool return true;
+  create function standby.pg_last_wal_replay_lsn() returns pg_lsn return '0/0'::pg_lsn;
+  create function standby.pg_last_xact_replay_timestamp() returns timestamptz
+    return (select now() - lag from standby.delay)"
+one_replica="$DATABASE_URL&options=-c%20search_path%3Dstandby,pg_catalog"
+and_a_dead_one=$(echo "$one_replica" | sed "s|@\([^/]*\)|@\1,127.0.0.1:$PORT|")
+
+# Another session keeps row 1000 locked until descriptor 3 is closed.
+mkfifo session
+psql -XqAt "$DATABASE_URL" < session > locked &
+locker=$!
+exec 3> session
+echo "begin; select id from orders where id = 1000 for update;" >&3
+await grep -qs 1000 locked
+
+echo "nothing is updated while the second of two replicas is unreachable"
+export REPLICAS_URL="$and_a_dead_one"
+start --max-lag 1h --lag-timeout 30s
+await grep -q "pausing: the lag of replica 127.0.0.1:$PORT is unknown" err
+sleep 1
+kill -TERM "$pid"
+finish 143
+expect "replicas that paused it" "$(grep -c pausing err)" 1
+expect "rows left" "$(rows_left)" 5000
+
+echo "nothing is updated while the replica lags"
+export REPLICAS_URL="$one_replica"
+start --timeout 500ms --attempts 100 --max-lag 30s
+await grep -q "pausing: replica .* behind" err
+sleep 1
+expect "rows left" "$(rows_left)" 5000
+
+echo "the locked row's range is split, and the checkpoint stays on that row"
+sql "update standby.delay set lag = '10 seconds'"
+await is_true "count(*) = 1 from orders where cents is null"
+await has_saved 1000
+await grep -q "couldn't update key 1000: timed out" err
+
+echo "SIGTERM ends the run, and leaves no statement waiting on the server"
+kill -TERM "$pid"
+finish 143
+grep -q "resume at key 1000" err || fail "it didn't say where a restart begins"
+expect "waiting statements" "$(sql "select count(*) from pg_stat_activity
+  where datname = current_database() and wait_event_type = 'Lock'")" 0
+
+echo "SIGKILL loses no place, and frees the state folder"
+start --timeout 1m --max-lag 30s
+await grep -q "updating keys 1000 to 5000" err
+kill -KILL "$pid"
+finish 137
+has_saved 1000 || fail "the checkpoint moved"
+
+echo "once the row is free, a restart finishes the job"
+exec 3>&-
+wait "$locker"
+start --max-lag 30s
+finish 0
+expect "output" "$(cat out)" "complete: 4,001 rows updated"
+expect "wrong rows" "$(sql "select count(*) from orders where cents is distinct from price * 100")" 0
