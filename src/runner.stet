@@ -58,6 +58,8 @@ fn work(settings: Settings) {
     last Board.next_step returned :start(allowed) and allowed == attempt
   }
 
+  claim never uses Table except [perform]
+
   claim before Board.record_outcome(attempt, outcome, _) {
     last perform(attempt, _) returned got and got == outcome
   }
@@ -174,6 +176,12 @@ fn run_tasks(keys: Range, settings: Settings) -> Status {
   }
 
   claim if succeeds { save(result.checkpoint) returned _ }
+
+  // No task gets around the functions whose claims guard these calls.
+  claim never uses Checkpoints except [save]
+  claim never uses Table except [work]
+  claim never uses Board.record_outcome except [work]
+  claim never uses Board.record_lag except [watch_replica]
 
   // A cancel doesn't reach the workers, so that their statements can finish. It only ends the tasks
   // beside them, which also end when the workers do.

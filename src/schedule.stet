@@ -2,7 +2,7 @@
 import ./attempts { Attempt, Outcome, Problem, covers }
 import ./progress { Checkpoint, Progress }
 import ./ranges { Range }
-import ./throttle { Throttle }
+import ./throttle { Report, Throttle }
 
 pub type Count = Int where it >= 1, "has to be at least 1"
 
@@ -33,7 +33,7 @@ pub fn Schedule.new(
   max_attempts: Count,
   take throttle: Throttle,
 ) -> Schedule {
-  claim result.progress.keys == keys
+  claim result.progress.keys == keys and identical(result.throttle, old throttle)
   claim every key: Int { not result.progress.was_finished(key) }
 
   Schedule {
@@ -95,6 +95,7 @@ pub fn Schedule.record_outcome(edit self, attempt: Attempt, outcome: Outcome, no
       == ((old @progress).was_finished(key) or (outcome is :updated(_) and attempt.keys.has(key)))
   }
 
+  claim every next in attempt.follow_ups(outcome, now) { @waiting.has(next) }
   claim if old @stop is not none { @stop is not none }
   claim identical(@throttle, old @throttle)
 
@@ -121,6 +122,17 @@ pub fn Schedule.record_lag(edit self, replica: Size, lag: Duration?, now: Monoto
   require replica < @throttle.reports.size
   claim identical(self, Schedule { ..old self, throttle: @throttle })
 
+  claim @throttle.max_lag == old @throttle.max_lag
+  claim @throttle.report_lifetime == old @throttle.report_lifetime
+  claim @throttle.reports.size == old @throttle.reports.size
+  claim every at, report in @throttle.reports {
+    if at == replica {
+      report == lag.map(behind => Report { lag: behind, received_at: now })
+    } else {
+      report == (old @throttle).reports[at]
+    }
+  }
+
   // A replica that's silent or too far behind stops new work at once.
   claim if lag is none or (lag is some(behind) and behind > @throttle.max_lag) {
     every later: MonotonicTime { not @throttle.allows_work(later) }
@@ -141,6 +153,7 @@ pub fn Schedule.wind_down(edit self, take reason: Stop) {
 pub data Status { checkpoint: Checkpoint, rows_updated: Int, stop: Stop? }
 
 pub fn Schedule.status(self) -> Status {
+  claim result.checkpoint == @progress.checkpoint()
   claim every key: Int {
     if @progress.keys.has(key) and result.checkpoint.has_passed(key) { @progress.was_finished(key) }
   }
