@@ -15,3 +15,23 @@
 4. A range is only finished once the database has confirmed its update.
 5. When told to stop, the run starts nothing new, lets what's running end, and saves its place.
 6. However a run ends, restarting it skips no row, and it only reports success once every row is done.
+
+## Other rules
+- A replica's lag is zero if it has replayed all that the primary has written. Otherwise it's the age
+  of the last commit that it replayed. A lag of exactly `--max-lag` is allowed.
+- A server that isn't a standby has no known lag, and nor has any replica while the primary is down.
+  A pause for lag has no time limit, and uses up no attempts.
+- Lag is noticed at the next question, so work can start for up to `--lag-interval` plus
+  `--lag-timeout` after a replica's last good answer. Updates that have started are left to end.
+- Retries and the halves of a split count as new work, and the lowest keys go first. No more of the
+  table is divided up while as many ranges are open as there are workers.
+- The server's own statement and lock timeouts split a range too. An outage or a deadlock doesn't.
+- The checkpoint is saved every second if it has moved, and at the end. A failed save ends the run.
+- A stop waits for the running statements. A second Ctrl-C ends the program at once, and so does a
+  wind-down that takes 40 seconds longer than `--timeout`. The last saved checkpoint then stands.
+- A job is its host, port, database, table, key, `--set` and `--where`, as they were written. If the
+  host changes in a failover, edit `database` in the state folder's checkpoint.json to resume.
+- A job that's complete stays complete. To run it again, delete its state folder.
+- The table's and the key's names are case-sensitive, and the table's may be `schema.name`.
+- A confirmed update is trusted. If a failover or a restore loses commits, start the job over.
+- If the database can't be reached at the start, the run fails at once, with no retries.
