@@ -175,7 +175,9 @@ fn run_tasks(keys: Range, settings: Settings) -> Status {
     any Board.status returned status { status.checkpoint == checkpoint }
   }
 
-  claim if succeeds { save(result.checkpoint) returned _ }
+  claim if succeeds {
+    save(result.checkpoint) returned _ and Board.status returned result
+  }
 
   // No task gets around the functions whose claims guard these calls.
   claim never uses Checkpoints except [save]
@@ -203,6 +205,11 @@ fn run_tasks(keys: Range, settings: Settings) -> Status {
 }
 
 fn run(keys: Range, settings: Settings) -> Status {
+  claim before run_tasks(_, given) { given == settings }
+  claim if succeeds { run_tasks returned result }
+  claim never uses Checkpoints except [run_tasks]
+  claim never uses Table except [run_tasks]
+
   // A report lasts until the next one is overdue.
   report_lifetime = settings.lag_interval + settings.lag_timeout
   throttle = Throttle.new(settings.replicas.size, settings.max_lag, report_lifetime)
@@ -224,15 +231,48 @@ fn key_bounds(timeout: Duration) -> Range? {
   }
 }
 
+// Whether the key lies within the table's bounds, and an earlier run hasn't got past it.
+spec fn is_left(key: Int, bounds: Range?, saved: Checkpoint?) -> Bool {
+  is_passed = saved is some(:complete) or (saved is some(:resume_at(start)) and key < start)
+  bounds is some(table_keys) and table_keys.first <= key <= table_keys.last and not is_passed
+}
+
+fn complete_without_work() -> Status {
+  claim if succeeds {
+    result.checkpoint is :complete and save(:complete) returned _
+  }
+
+  tasks.uncanceled(save_timeout, () => save(:complete))
+  Status { checkpoint: :complete, rows_updated: 0, stop: none }
+}
+
 // Updates the rows that the saved checkpoint hasn't passed, or all of them if there's none, and
 // saves how far it got. Canceling the calling task tells it to stop.
 pub fn backfill(saved: Checkpoint?, settings: Settings) -> Status {
+  // A run is given all the keys that are left and no others, and the caller's own settings.
+  claim before run(keys, given) {
+    given == settings
+      and last key_bounds returned bounds
+      and every key: Int { keys.has(key) == is_left(key, bounds, saved) }
+  }
+
+  // Only a run saves a checkpoint or gives a result, unless there's nothing left for one to do.
+  claim before complete_without_work() {
+    last key_bounds returned bounds and every key: Int { not is_left(key, bounds, saved) }
+  }
+
+  claim never uses Checkpoints except [run, complete_without_work]
+  claim if succeeds { run returned result or complete_without_work returned result }
+
+  // Nothing is updated outside that one run.
+  claim run.calls.size <= 1
+  claim never uses Table except [Table.key_bounds, run]
+
   start = saved else :resume_at(Int.min_value())
   if key_bounds(settings.timeout) is some(bounds) and start.keys_left(bounds) is some(keys) {
     Log.line("updating {keys}")
     return run(keys, settings)
   }
 
-  tasks.uncanceled(save_timeout, () => save(:complete))
-  Status { checkpoint: :complete, rows_updated: 0, stop: none }
+  complete_without_work()
 }

@@ -176,6 +176,20 @@ test "a restart begins at the checkpoint" {
   expect Rows.updates[0].keys == Range { first: 41, last: 50 }
 }
 
+test "a restart covers the last key, and a checkpoint whose own row has been deleted" {
+  (start, first_left) = each((100, 100), (41, 45), (Int.min_value(), 1))
+  Rows.keys.retain(key => key < start or key >= first_left)
+  Rows.filled.extend(Rows.keys.filter(key => key < start))
+  expect backfill(:resume_at(start), usual)
+    == Status { checkpoint: :complete, rows_updated: 101 - first_left, stop: none }
+}
+
+test "a job with nothing left isn't reported as complete unless that's saved" {
+  Rows.keys = []
+  Checkpoints.is_full = true
+  expect backfill(none, usual) fails CantSave { reason: "the disk is full" }
+}
+
 test "an empty table, or one with nothing past the checkpoint, is complete at once" {
   saved = each<Checkpoint?>(none, :resume_at(101), :complete)
   if saved is none { Rows.keys = [] } else { Rows.filled.extend(Rows.keys) }
