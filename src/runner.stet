@@ -204,7 +204,27 @@ fn run_tasks(keys: Range, settings: Settings) -> Status {
   status
 }
 
+spec fn is_new_schedule(schedule: Schedule, keys: Range, settings: Settings) -> Bool {
+  schedule.progress.keys == keys
+    and schedule.workers == settings.workers
+    and schedule.max_attempts == settings.max_attempts
+    and schedule.throttle.max_lag == settings.max_lag
+    and schedule.throttle.report_lifetime == settings.lag_interval + settings.lag_timeout
+    and schedule.throttle.reports.size == settings.replicas.size
+    and schedule.throttle.reports.all(report => report is none)
+}
+
 fn run(keys: Range, settings: Settings) -> Status {
+  // There's one schedule. It has all these keys, the operator's limits, and a place for each
+  // replica that's still waiting for its first answer.
+  claim Schedule.new.calls.size <= 1
+  claim before run_tasks(_, _) {
+    last Schedule.new returned schedule and is_new_schedule(schedule, keys, settings)
+  }
+
+  // Only the tasks change it, and the result is theirs.
+  claim never uses Schedule.record_outcome except [run_tasks]
+  claim never uses Schedule.record_lag except [run_tasks]
   claim before run_tasks(_, given) { given == settings }
   claim if succeeds { run_tasks returned result }
   claim never uses Checkpoints except [run_tasks]

@@ -27,6 +27,23 @@ pub type Schedule {
     if @progress.is_unfinished(key) { covers(@waiting, key) or covers(@running, key) }
   }
 
+  // A run keeps the keys, the replicas and the limits that it began with.
+  claim every method {
+    @progress.keys == old @progress.keys
+      and @workers == old @workers
+      and @max_attempts == old @max_attempts
+      and @throttle.max_lag == old @throttle.max_lag
+      and @throttle.report_lifetime == old @throttle.report_lifetime
+      and @throttle.reports.size == old @throttle.reports.size
+  }
+
+  // Each of these has one way to change, and a stop is never taken back.
+  claim every method except [record_outcome] { identical(@progress, old @progress) }
+  claim every method except [record_lag] { identical(@throttle, old @throttle) }
+  claim every method {
+    if old @stop is not none { @stop == old @stop }
+  }
+
 pub fn Schedule.new(
   keys: Range,
   workers: Count,
@@ -34,6 +51,7 @@ pub fn Schedule.new(
   take throttle: Throttle,
 ) -> Schedule {
   claim result.progress.keys == keys and identical(result.throttle, old throttle)
+  claim result.workers == workers and result.max_attempts == max_attempts and result.stop is none
   claim every key: Int { not result.progress.was_finished(key) }
 
   Schedule {
@@ -89,15 +107,12 @@ pub fn Schedule.record_outcome(edit self, attempt: Attempt, outcome: Outcome, no
   require if outcome is :measured(batch_end) { attempt.keys.has(batch_end) }
 
   // Only a confirmed update finishes a key.
-  claim @progress.keys == old @progress.keys
   claim every key: Int {
     @progress.was_finished(key)
       == ((old @progress).was_finished(key) or (outcome is :updated(_) and attempt.keys.has(key)))
   }
 
   claim every next in attempt.follow_ups(outcome, now) { @waiting.has(next) }
-  claim if old @stop is not none { @stop is not none }
-  claim identical(@throttle, old @throttle)
 
   at = @running.find(attempt) else panic("only an attempt that was started can end")
   follow_ups = attempt.follow_ups(outcome, now)
@@ -122,9 +137,6 @@ pub fn Schedule.record_lag(edit self, replica: Size, lag: Duration?, now: Monoto
   require replica < @throttle.reports.size
   claim identical(self, Schedule { ..old self, throttle: @throttle })
 
-  claim @throttle.max_lag == old @throttle.max_lag
-  claim @throttle.report_lifetime == old @throttle.report_lifetime
-  claim @throttle.reports.size == old @throttle.reports.size
   claim every at, report in @throttle.reports {
     if at == replica {
       report == lag.map(behind => Report { lag: behind, received_at: now })
