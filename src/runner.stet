@@ -7,7 +7,7 @@ import ./checkpoints { Checkpoints }
 import ./database { Replicas, Table }
 import ./progress { Checkpoint }
 import ./ranges { Range }
-import ./schedule { Count, Schedule, Status }
+import ./schedule { Count, Schedule, Status, Step }
 import ./throttle { Throttle }
 
 const save_interval = 1s
@@ -32,9 +32,39 @@ shared port Board = Schedule { next_step, record_outcome, record_lag, wind_down,
 // Wakes the free workers. It has to follow each change that could give one something to do.
 const board_changed = tasks.Notify.new()
 
+fn wait_for_change(limit: Duration) { _ = board_changed.wait(limit) }
+
+// These three give the schedule the present time. Their `uses` lists leave them no way to wait, so
+// the clock's reading can't grow old before the schedule has it.
+fn next_step() -> Step uses Clock, Board {
+  claim before Board.next_step(now) { last Clock.monotonic returned now }
+  claim Board.next_step.calls.size == 1 and Board.next_step returned result
+
+  Board.next_step(Clock.monotonic())
+}
+
+fn record_outcome(attempt: Attempt, outcome: Outcome) uses Clock, Board {
+  claim before Board.record_outcome(_, _, now) { last Clock.monotonic returned now }
+  claim Board.record_outcome.calls.size == 1 and Board.record_outcome(attempt, outcome) called
+
+  Board.record_outcome(attempt, outcome, Clock.monotonic())
+}
+
+fn record_lag(replica: Size, lag: Duration?) -> Bool uses Clock, Board {
+  claim before Board.record_lag(_, _, now) { last Clock.monotonic returned now }
+  claim Board.record_lag.calls.size == 1 and Board.record_lag(replica, lag) called
+
+  Board.record_lag(replica, lag, Clock.monotonic())
+}
+
 fn perform(attempt: Attempt, settings: Settings) -> Outcome {
   // Only the database's own confirmation, for exactly these keys, counts as an update.
   claim if result is :updated(_) { Table.update(attempt.keys) returned :updated(_) }
+
+  // It sends one statement, at once. A retry or a delay here wouldn't know about lag or a stop.
+  claim Table.update.calls.size + Table.batch_end.calls.size <= 1
+  claim before Table.update(keys) { keys == attempt.keys }
+  claim never uses tasks except [tasks.limit_waits, Table]
 
   tasks.limit_waits(settings.timeout, () => match attempt.action {
     :measure => match Table.batch_end(attempt.keys, settings.batch_rows) {
@@ -60,17 +90,32 @@ fn work(settings: Settings) {
 
   claim never uses Table except [perform]
 
+  // Permission doesn't keep: it asks again after each statement and each wait.
+  claim before perform(_, _) {
+    after perform(_, _) returned _ { next_step called }
+  }
+
+  claim before perform(_, _) {
+    after wait_for_change(_) returned _ { next_step called }
+  }
+
+  claim never uses tasks except [perform, wait_for_change, tasks.Notify.wake_all]
+
   claim before Board.record_outcome(attempt, outcome, _) {
     last perform(attempt, _) returned got and got == outcome
   }
 
+  // It leaves only when it's sent away, and with every outcome reported.
+  claim last next_step returned :exit
+  claim after perform(attempt, _) returned outcome { record_outcome(attempt, outcome) called }
+
   loop {
-    match Board.next_step(Clock.monotonic()) {
+    match next_step() {
       :exit => return
-      :wait(time) => _ = board_changed.wait(time)
+      :wait(time) => wait_for_change(time)
       :start(attempt) => {
         outcome = perform(attempt, settings)
-        Board.record_outcome(attempt, outcome, Clock.monotonic())
+        record_outcome(attempt, outcome)
         board_changed.wake_all()
         if outcome is :failed(problem) {
           Log.line(
@@ -102,7 +147,7 @@ fn watch_replica(replica: Size, settings: Settings) {
   loop {
     lag = ask_lag(replica, settings.lag_timeout)
     if tasks.is_canceled() { return }
-    is_lagging = Board.record_lag(replica, lag, Clock.monotonic())
+    is_lagging = record_lag(replica, lag)
     board_changed.wake_all()
 
     if is_lagging != was_lagging {
@@ -184,6 +229,9 @@ fn run_tasks(keys: Range, settings: Settings) -> Status {
   claim never uses Table except [work]
   claim never uses Board.record_outcome except [work]
   claim never uses Board.record_lag except [watch_replica]
+  claim never uses Board.next_step except [next_step]
+  claim never uses Board.record_outcome except [record_outcome]
+  claim never uses Board.record_lag except [record_lag]
 
   // A cancel doesn't reach the workers, so that their statements can finish. It only ends the tasks
   // beside them, which also end when the workers do.
