@@ -133,8 +133,23 @@ fn ask_lag(replica: Size, timeout: Duration) -> Duration? {
     last Replicas.lag(replica) returned :behind(reported) and reported == lag
   }
 
+  // It asks this replica once, and passes on any lag that it reports.
+  claim Replicas.lag.calls.size == 1
+  claim before Replicas.lag(asked) { asked == replica }
+  claim never uses tasks except [tasks.limit_waits, Replicas]
+  claim every Replicas.lag(_) returned answer {
+    if answer is :behind(lag) { result == lag }
+  }
+
   :behind(lag) = tasks.limit_waits(timeout, () => Replicas.lag(replica)) else return none
   lag
+}
+
+// Returns false if the task has been canceled.
+fn rest(time: Duration) -> Bool { tasks.sleep(time) is :woke }
+
+spec fn has_recorded_each_answer() -> Bool {
+  after ask_lag(replica, _) returned lag { record_lag(replica, lag) called }
 }
 
 fn watch_replica(replica: Size, settings: Settings) {
@@ -142,13 +157,30 @@ fn watch_replica(replica: Size, settings: Settings) {
     last ask_lag(about, _) returned answer and answer == lag
   }
 
+  // It asks its own replica, and speaks for no other.
+  claim before Replicas.lag(asked) { asked == replica }
+  claim before Board.record_lag(about, _, _) { about == replica }
+  claim before ask_lag(_, timeout) { timeout == settings.lag_timeout }
+
+  // Each answer and each silence is recorded before it waits, asks again or ends.
+  claim has_recorded_each_answer()
+  claim never uses Replicas except [ask_lag]
+  claim before rest(_) { has_recorded_each_answer() }
+  claim before ask_lag(_, _) { has_recorded_each_answer() }
+  claim never uses tasks except [ask_lag, rest, tasks.is_canceled, tasks.Notify.wake_all]
+
+  // An old answer is never passed off as a new one.
+  claim before record_lag(_, _) {
+    after record_lag(_, _) returned _ { ask_lag called }
+  }
+
   name = settings.replicas[replica]
   var was_lagging = false
   loop {
     lag = ask_lag(replica, settings.lag_timeout)
-    if tasks.is_canceled() { return }
     is_lagging = record_lag(replica, lag)
     board_changed.wake_all()
+    if tasks.is_canceled() { return }  // A question that the run's end cut short isn't news.
 
     if is_lagging != was_lagging {
       Log.line(match lag {
@@ -159,7 +191,7 @@ fn watch_replica(replica: Size, settings: Settings) {
     }
 
     was_lagging = is_lagging
-    if tasks.sleep(settings.lag_interval) is not :woke { return }
+    if not rest(settings.lag_interval) { return }
   }
 }
 
@@ -195,12 +227,12 @@ fn keep_saving() {
       last_saved = checkpoint
     }
 
-    if tasks.sleep(save_interval) is not :woke { return }
+    if not rest(save_interval) { return }
   }
 }
 
 fn log_progress(keys: Range) {
-  while tasks.sleep(progress_interval) is :woke {
+  while rest(progress_interval) {
     status = Board.status()
     if status.checkpoint is :resume_at(key) {
       Log.line("{status.rows_updated} rows updated, checkpoint at key {key} of {keys.last}")
@@ -223,6 +255,14 @@ fn run_tasks(keys: Range, settings: Settings) -> Status {
   claim if succeeds {
     save(result.checkpoint) returned _ and Board.status returned result
   }
+
+  // Every replica is watched, and every task has the caller's settings.
+  claim if succeeds {
+    every replica in 0..settings.replicas.size { watch_replica(replica) called }
+  }
+
+  claim before watch_replica(_, given) { given == settings }
+  claim before work(given) { given == settings }
 
   // No task gets around the functions whose claims guard these calls.
   claim never uses Checkpoints except [save]

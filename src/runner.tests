@@ -119,6 +119,22 @@ test "a run pauses when a replica gets into trouble, and lets its running update
   expect status == Status { checkpoint: :complete, rows_updated: 100, stop: none }
 }
 
+test "one bad answer stops work at once, and not only when the last good one runs out" {
+  sim.set_max_delay(0ms)
+  replica = each(0, 1)
+  Rows.time_per_row = 70ms
+  _ = tasks.cancel_when(
+    () => run(all_keys, Settings { ..usual, workers: 1, lag_timeout: 1h }),
+    () => {
+      sim.sleep(500ms)
+      ReplicaHealth.states[replica] = each(Health.behind(5s + 1us), :refuses)
+      sim.sleep(1m)
+    },
+  )
+
+  expect Rows.updates.size == 2  // They began at 0s and 0.7s, and the next question was at 1s.
+}
+
 test "the checkpoint is saved while the run goes on, but not past a slow range" {
   Rows.locked.add(37)
   _ = tasks.all(
