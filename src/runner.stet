@@ -127,21 +127,38 @@ fn work(settings: Settings) {
   }
 }
 
+// Claims count these calls and not the port's, since the database library reads the clock too.
+fn read_clock() -> MonotonicTime { Clock.monotonic() }
+
 fn ask_lag(replica: Size, timeout: Duration) -> Duration? {
   // Whatever goes wrong, no lag is made up for a replica that didn't report one.
   claim if result is some(lag) {
     last Replicas.lag(replica) returned :behind(reported) and reported == lag
   }
 
-  // It asks this replica once, and passes on any lag that it reports.
+  // It asks this replica once.
   claim Replicas.lag.calls.size == 1
   claim before Replicas.lag(asked) { asked == replica }
   claim never uses tasks except [tasks.limit_waits, Replicas]
+
+  // A lag that it reports is passed on exactly when it's read in time.
+  claim before Replicas.lag(_) { read_clock.calls.size == 1 }
+  claim before read_clock() { not read_clock called or Replicas.lag returned _ }
   claim every Replicas.lag(_) returned answer {
-    if answer is :behind(lag) { result == lag }
+    if answer is :behind(lag) {
+      read_clock.calls.size == 2
+        and read_clock.calls[0].result is some(asked_at)
+        and read_clock.calls[1].result is some(read_at)
+        and (result == lag) == (read_at - asked_at <= timeout)
+    }
   }
 
+  asked_at = read_clock()
   :behind(lag) = tasks.limit_waits(timeout, () => Replicas.lag(replica)) else return none
+
+  // The deadline alone isn't enough. If the program was suspended while the answer was on its way,
+  // the answer is waiting to be read, however old it has become.
+  if read_clock() - asked_at > timeout { return none }
   lag
 }
 

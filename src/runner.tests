@@ -135,6 +135,27 @@ test "one bad answer stops work at once, and not only when the last good one run
   expect Rows.updates.size == 2  // They began at 0s and 0.7s, and the next question was at 1s.
 }
 
+// Its answers get past the caller's deadline, as one does that arrives while the program is
+// suspended.
+data LateReplicas { delay: Duration }
+
+LateReplicas is Replicas {
+  fn lag(self, _replica: Size) -> Replicas.lag {
+    tasks.uncanceled(forever, () => sim.sleep(@delay))
+    :behind(0s)
+  }
+}
+
+test "a good answer counts only if it's read in time" {
+  sim.set_max_delay(0ms)
+  (delay, rows_updated) = each((2s, 100), (2.01s, 0))
+  status = with Replicas = LateReplicas { delay } {
+    tasks.cancel_when(() => run(all_keys, usual), () => sim.sleep(1m))
+  }
+
+  expect status.rows_updated == rows_updated
+}
+
 test "the checkpoint is saved while the run goes on, but not past a slow range" {
   Rows.locked.add(37)
   _ = tasks.all(
