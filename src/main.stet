@@ -16,6 +16,10 @@ import ./postgres { PostgresReplicas, PostgresTable }
 import ./runner { CantSave }
 import ./schedule { Count, Status }
 
+// Only the runner's guarded paths reach the table or the checkpoint.
+claim never uses PostgresTable.update except [runner.backfill]
+claim never uses StateFolder.save except [runner.backfill]
+
 // The connection pool has room for little more than this.
 type Workers = Int where 1 <= it <= 1000
 type Time = Duration where it > 0s, "has to be more than 0s"
@@ -50,6 +54,12 @@ data Addresses { primary: settings.Postgres, replicas: List<settings.Postgres> }
 
 // Running unwatched has to be asked for, so that a forgotten variable can't swamp the replicas.
 fn read_addresses(no_replicas: Bool) -> Addresses {
+  // Unless the operator says that there are none, the replicas are all that REPLICAS_URL lists.
+  claim if succeeds and not no_replicas {
+    last settings.postgres("REPLICAS_URL") returned some(url)
+      and identical(result.replicas, url.servers())
+  }
+
   primary =
     settings.postgres("DATABASE_URL") else fail settings.invalid("DATABASE_URL", "is required")
   replicas = match settings.postgres("REPLICAS_URL") {
@@ -75,7 +85,39 @@ fn open_database(url: settings.Postgres, workers: Workers) -> db.Database {
   database
 }
 
+spec fn has_limits_of(given: runner.Settings, options: Options) -> Bool {
+  given.workers == options.workers
+    and given.batch_rows == options.batch
+    and given.timeout == options.timeout
+    and given.max_attempts == options.attempts
+    and given.max_lag == options.max_lag
+    and given.lag_interval == options.lag_interval
+    and given.lag_timeout == options.lag_timeout
+}
+
+spec fn is_job_of(job: Job, options: Options) -> Bool {
+  job.table == options.table
+    and job.key == options.key
+    and job.assignments == options.assignments
+    and job.condition == options.condition
+}
+
 fn backfill(options: Options) -> Status {
+  // The run has the operator's limits and every replica, and begins at the saved checkpoint.
+  claim before runner.backfill(saved, given) {
+    has_limits_of(given, options)
+      and last StateFolder.load returned loaded
+      and loaded == saved
+      and last read_addresses(options.no_replicas) returned addresses
+      and given.replicas.size == addresses.replicas.size
+  }
+
+  // The checkpoint belongs to the very job that's run on the table.
+  claim before StateFolder.open(_, job) { is_job_of(job, options) }
+  claim before PostgresTable.new(_, job) { is_job_of(job, options) }
+
+  claim if succeeds { runner.backfill returned result }
+
   addresses = read_addresses(options.no_replicas)
   primary = open_database(addresses.primary, options.workers)
   replicas = addresses.replicas.map(url => open_database(url, options.workers))
@@ -146,6 +188,12 @@ fn run(options: Options) -> u8 {
 }
 
 fn main() -> u8 {
+  // The run gets the options that were typed, and succeeds only if the backfill is complete.
+  claim before backfill(options) { cli.read<Options> returned options }
+  claim if result == 0 {
+    any backfill(_) returned status { status.checkpoint is :complete }
+  }
+
   options = cli.read<Options>("backfill") catch e { return cli.report(e) }
 
   // This is long enough for the running statements to end or be canceled, and for the last save.

@@ -92,6 +92,17 @@ fn with_replica(scene: fn()) {
   test_db.run(main, [], autostart: false, settings: settings, existing: [schema, standby], scene)
 }
 
+test "--no-replicas can't be used to ignore replicas that are listed" with scenarios {
+  with_replica(() => {
+    expect run_command("{command} --no-replicas") == CommandResult {
+      exit_code: 2,
+      stderr: "backfill: REPLICAS_URL: can't be set with --no-replicas\n",
+    }
+
+    expect rows_left() == 6
+  })
+}
+
 test "a run waits for a replica that's down or silent" with scenarios {
   with_replica(() => {
     set_peer("replica", each(:down, :stall))
