@@ -31,6 +31,8 @@ pub Unusable is Shown {
 pub type StateFolder { file: Path, job: Job, lock: io.Lock }
 
 pub fn StateFolder.open(folder: Path, take job: Job) -> StateFolder {
+  claim if succeeds { result.job == old job }
+
   io.make_folders(folder)
   lock = io.lock("{folder}/", wait: 0s) catch io.Error { reason: :busy, .. } {
     fail Unusable.in_use
@@ -41,6 +43,25 @@ pub fn StateFolder.open(folder: Path, take job: Job) -> StateFolder {
 
 // Returns none if the job has never run.
 pub fn StateFolder.load(self) -> Checkpoint? {
+  // It only returns what the file says, and only if that's about this job.
+  claim before io.read(path, _) { identical(path, @file) }
+  claim if succeeds and result is some(checkpoint) {
+    any io.read(_, _) returned contents {
+      json.decode_strict<Saved>(contents) returns saved
+        and saved.job == @job
+        and saved.checkpoint == checkpoint
+    }
+  }
+
+  // What `save` wrote is always read back, or else refused as another job's.
+  claim every io.read(_, _) returned contents {
+    every saved: Saved {
+      if json.spells(contents, saved) {
+        if saved.job == @job { succeeds and result == saved.checkpoint } else { fails Unusable }
+      }
+    }
+  }
+
   contents = io.read(@file) catch io.Error { reason: :missing, .. } { return none }
   saved = json.decode_strict<Saved>(contents) catch e { fail Unusable.damaged("{e}") }
   if saved.job != @job { fail Unusable.other_job(saved.job) }
@@ -49,6 +70,15 @@ pub fn StateFolder.load(self) -> Checkpoint? {
 
 pub StateFolder is Checkpoints {
   fn save(self, checkpoint: Checkpoint) -> Checkpoints.save {
+    // It writes this job and this checkpoint, and only says so once they're safely on the disk.
+    claim before io.save(path, contents, is_durable) {
+      identical(path, @file)
+        and is_durable
+        and json.spells(contents, Saved { job: @job, checkpoint })
+    }
+
+    claim if result is :saved { io.save returned _ }
+
     io.save(@file, json.encode(Saved { job: @job, checkpoint })) catch e { return :failed("{e}") }
     :saved
   }

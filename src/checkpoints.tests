@@ -45,6 +45,12 @@ test "a damaged checkpoint is refused" {
   expect load_for(orders) fails Unusable.damaged(_)
 }
 
+test "a checkpoint that can't be read isn't taken for a job that has never run" {
+  save_for(orders, :resume_at(500))
+  Fs.read.answer_next(:failed(:denied))
+  expect load_for(orders) fails io.Error { reason: :denied, .. }
+}
+
 test "a folder is used by one run at a time" {
   first = StateFolder.open("state", orders)
   expect load_for(orders) fails Unusable.in_use

@@ -19,6 +19,7 @@ import ./schedule { Count, Status }
 // Only the runner's guarded paths reach the table or the checkpoint.
 claim never uses PostgresTable.update except [runner.backfill]
 claim never uses StateFolder.save except [runner.backfill]
+claim never uses files except [files.read, StateFolder.open, StateFolder.save]
 
 // The connection pool has room for little more than this.
 type Workers = Int where 1 <= it <= 1000

@@ -108,6 +108,9 @@ pub PostgresTable is Table {
   }
 
   fn update(self, keys: Range) -> Table.update {
+    // An update is only confirmed once its transaction has committed.
+    claim if result is :updated(_) { db.transaction returned _ }
+
     statement: Sql = """
       update {@table} set {@assignments}
       where {@key} between {keys.first} and {keys.last} and ({@condition})
@@ -152,6 +155,13 @@ fn measure_lag(primary: db.Database, replica: db.Database) -> Duration? {
 
 pub PostgresReplicas is Replicas {
   fn lag(self, replica: Size) -> Replicas.lag {
+    // It measures the replica that it was asked about, and makes nothing up if that fails.
+    claim before measure_lag(primary, asked) {
+      identical(primary, @primary) and identical(asked, @replicas[replica])
+    }
+
+    claim if result is :behind(lag) { measure_lag returned some(lag) }
+
     lag = measure_lag(@primary, @replicas[replica]) catch _ { return :unknown }
     :behind(lag else return :unknown)
   }
