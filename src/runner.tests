@@ -42,6 +42,14 @@ test "ranges that are too slow are split until they fit" {
   expect Rows.filled.size == 100
 }
 
+test "an update with no answer is split if it was late, and repeated if the answer was garbled" {
+  (answer, next_last) = each<(Table.update, Int)>((:timed_out, 5), (:canceled, 5), (:malformed, 10))
+  Table.update.answer_next(answer)
+  expect run(all_keys, Settings { ..usual, workers: 1 })
+    == Status { checkpoint: :complete, rows_updated: 100, stop: none }
+  expect Rows.updates[0].keys == Range { first: 1, last: next_last }
+}
+
 test "a key that keeps timing out is the only one left, and the checkpoint stays on it" {
   Rows.locked.add(37)
   stuck = Range { first: 37, last: 37 }
@@ -135,6 +143,28 @@ test "one bad answer stops work at once, and not only when the last good one run
   expect Rows.updates.size == 2  // They began at 0s and 0.7s, and the next question was at 1s.
 }
 
+test "replicas are asked as often, and waited for as long, as the operator says" {
+  sim.set_max_delay(0ms)
+  ReplicaHealth.states[1] = :hangs
+  settings = Settings { ..usual, lag_interval: 7s, lag_timeout: 3s }
+  _ = tasks.cancel_when(() => run(all_keys, settings), () => sim.sleep(69s))
+  expect Replicas.lag.calls.count(call => call.args.replica == 0) == 10  // every 7s
+  expect Replicas.lag.calls.count(call => call.args.replica == 1) == 7   // every 10s
+}
+
+test "a pause of hours uses up no attempts, and the run goes on afterward" {
+  ReplicaHealth.states[0] = :behind(1h)
+  (status, _) = tasks.all(
+    () => run(all_keys, Settings { ..usual, max_attempts: 1, lag_interval: 1m }),
+    () => {
+      sim.sleep(3h)
+      ReplicaHealth.states[0] = :behind(0s)
+    },
+  )
+
+  expect status == Status { checkpoint: :complete, rows_updated: 100, stop: none }
+}
+
 // Its answers get past the caller's deadline, as one does that arrives while the program is
 // suspended.
 data LateReplicas { delay: Duration }
@@ -177,6 +207,42 @@ test "when told to stop, it starts nothing, lets its updates end and saves its p
   expect status == Status { checkpoint: :resume_at(61), rows_updated: 60, stop: :asked }
   expect Rows.updates.size == 6
   expect Checkpoints.saved == :resume_at(61)
+}
+
+type Few = Int where 1 <= it <= 5
+type Millis = Int where 0 <= it <= 3000
+
+test "whenever it's told to stop, no update starts later and none is cut short" (
+  workers: Few,
+  stop_after: Millis,
+) {
+  sim.set_max_delay(0ms)
+  Rows.time_per_row = 7ms
+  stop_at = Clock.monotonic() + 1ms * stop_after
+  status = tasks.cancel_when(
+    () => run(all_keys, Settings { ..usual, workers, batch_rows: 2 }),
+    () => sim.sleep(1ms * stop_after),
+  )
+
+  expect Rows.updates.all(update => update.started_at <= stop_at)
+  expect Rows.filled.size == Rows.updates.size * 2
+  expect status.checkpoint
+    == if Rows.lowest_unfilled() is some(key) { :resume_at(key) } else { :complete }
+  expect Checkpoints.saved == status.checkpoint
+}
+
+test "a stop that comes before the first range starts nothing" {
+  settings = Settings { ..usual, replicas: each<List<Text>>([], ["a"]) }
+  status = tasks.cancel_when(
+    () => {
+      _ = tasks.sleep(forever)
+      run(all_keys, settings)
+    },
+    () => sim.sleep(1s),
+  )
+
+  expect status == Status { checkpoint: :resume_at(1), rows_updated: 0, stop: :asked }
+  expect Table.batch_end never called
 }
 
 test "a stop doesn't wait for a replica or for a retry" {
@@ -279,7 +345,6 @@ test "whatever fails and whenever it's stopped, a restart fills in the rest" {
   expect Rows.lowest_unfilled() is none
 }
 
-type Few = Int where 1 <= it <= 5
 type Tenths = Int where 0 <= it <= 30
 
 test "any table is filled in, through stops, locks and lag" (
