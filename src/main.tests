@@ -67,6 +67,31 @@ test "a state folder isn't reused for another job" with scenarios {
   })
 }
 
+test "a state folder isn't reused for the same table in another database" with scenarios {
+  with_database(() => {
+    expect run_command("{command} --no-replicas").exit_code == 0
+    server = each("127.0.0.1:5432/staging", "127.0.0.1:5434/app", "127.0.0.2:5432/app")
+    other =
+      run_command("DATABASE_URL=postgres://app@{server}?sslmode=disable {command} --no-replicas")
+    expect other.exit_code == 2 and other.stderr.contains("its checkpoint is for another job")
+  })
+}
+
+// A sequence counts the calls, since a rollback doesn't undo that.
+const deadlock: Sql = """
+  create sequence tries;
+  create function deadlock() returns int language plpgsql
+    as 'begin perform nextval(''tries''); raise deadlock_detected; end'
+  """
+
+test "a deadlock is only retried by the schedule, which knows about lag" with scenarios {
+  test_db.run(main, [], autostart: false, existing: [schema, deadlock], () => {
+    result = run_command("orders --set cents=deadlock() --state state --attempts 2 --no-replicas")
+    expect result.exit_code == 1 and result.stderr.contains("gave up on keys 10 to 60")
+    expect test_db.rows("select last_value from tries where last_value = 2").size == 1
+  })
+}
+
 test "a database that's down at the start ends the run with 1" with scenarios {
   with_database(() => {
     set_peer("sql", :down)
@@ -76,10 +101,13 @@ test "a database that's down at the start ends the run with 1" with scenarios {
   })
 }
 
-// In the replica's sessions, these functions hide Postgres's own and play a standby.
+// In the replica's sessions, these functions hide Postgres's own and play a standby. Like a real
+// one, it can't say how far the primary has got.
 const standby: Sql = """
   create schema standby;
   create function standby.pg_is_in_recovery() returns bool return true;
+  create function standby.pg_current_wal_flush_lsn() returns pg_lsn language plpgsql
+    as 'begin raise object_not_in_prerequisite_state; end';
   create function standby.pg_last_wal_replay_lsn() returns pg_lsn return 'FFFF/0'::pg_lsn
   """
 
@@ -136,6 +164,27 @@ test "a signal saves the place and ends the run, and the same command finishes t
 
     expect run_command("{command} --no-replicas").stdout == "complete: {left} rows updated\n"
     expect rows_left() == 0
+  })
+}
+
+test "a stop waits for as long as --timeout lets a statement take" with scenarios {
+  with_database(() => {
+    set_peer("sql", :slow(200ms))
+    process = start_command("{command} --no-replicas --timeout 1h")
+    wait_for(1m, () => rows_left() < 6)
+    set_peer("sql", :slow(90s))
+    wait(1s)
+    process.signal(:term)
+    expect process.wait_for_exit(1h) == 143
+
+    set_peer("sql", :ok)  // The test's own queries go the same way.
+
+    // The database library logs a line of its own for each minute that a statement takes.
+    expect process.stderr().lines().filter(line => not line.starts_with("A statement has been"))
+      == [
+        "updating keys 10 to 60",
+        "backfill: stopped. Run the same command to resume at key {(6 - rows_left()) * 10 + 1}.",
+      ]
   })
 }
 

@@ -65,6 +65,26 @@ test "an update includes both ends of its range, and nothing else" {
   expect cents() == [none, 200, 300, 400, none]
 }
 
+test "every partition's rows are found and updated" {
+  execute("""
+    create table shop.parts (id smallint, price int default 1, cents int) partition by range (id)
+    """)
+  execute("create table shop.low partition of shop.parts for values from (minvalue) to (0)")
+  execute("create table shop.high partition of shop.parts default")
+  execute("insert into shop.parts (id) values (-32768), (1), (32767)")
+
+  job = Job { ..orders, table: "shop.parts" }
+  all_keys = keys(-32768, 32767)
+  expect on_table(job, table => table.key_bounds()) == :found(all_keys)
+  expect on_table(job, table => table.batch_end(all_keys, 2)) == :found(1)
+  expect on_table(job, table => table.update(all_keys)) == :updated(3)
+}
+
+test "the bounds include rows that don't match the condition yet" {
+  expect on_table(Job { ..orders, condition: "price = 2" }, table => table.key_bounds())
+    == :found(keys(Int.min_value(), Int.max_value()))
+}
+
 test "a comment or an `or` in the operator's SQL doesn't widen an update" {
   job = Job {
     ..orders,
