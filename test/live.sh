@@ -2,38 +2,7 @@
 # Runs the built program on a real Postgres, in real time, through a lagging replica, a locked row,
 # SIGTERM and SIGKILL. DATABASE_URL names an empty database.
 set -eu
-
-sql() { psql -XqAt -v ON_ERROR_STOP=1 "$DATABASE_URL" -c "$1"; }
-fail() { echo "$1"; cat err; exit 1; }
-expect() { [ "$2" = "$3" ] || fail "$1: expected $3, but got $2"; }
-rows_left() { sql "select count(*) from orders where cents is null"; }
-
-# Waits up to a minute for a command to succeed.
-await() {
-  for _ in $(seq 600); do
-    if "$@"; then return; fi
-    sleep 0.1
-  done
-  fail "gave up waiting for: $*"
-}
-is_true() { [ "$(sql "select $1")" = t ]; }
-has_saved() { grep -qs "\"resume_at\":$1}" state/checkpoint.json; }
-
-start() {
-  : > err  # Otherwise the last run's messages could be taken for this one's.
-  "$PROGRAM" orders --set 'cents = price * 100' --state state --batch 64 "$@" > out 2> err &
-  pid=$!
-}
-finish() {
-  code=0
-  wait "$pid" || code=$?
-  pid=
-  expect "exit code" "$code" "$1"
-}
-
-pid=
-trap '[ -z "$pid" ] || kill -9 "$pid"' EXIT
-touch err
+. "$(dirname "$0")/helpers.sh"
 
 # The same server plays the replica, in sessions where these functions hide Postgres's own.
 sql "
@@ -48,13 +17,7 @@ sql "
 one_replica="$DATABASE_URL&options=-c%20search_path%3Dstandby,pg_catalog"
 and_a_dead_one=$(echo "$one_replica" | sed "s|@\([^/]*\)|@\1,127.0.0.1:$PORT|")
 
-# Another session keeps row 1000 locked until descriptor 3 is closed.
-mkfifo session
-psql -XqAt "$DATABASE_URL" < session > locked &
-locker=$!
-exec 3> session
-echo "begin; select id from orders where id = 1000 for update;" >&3
-await grep -qs 1000 locked
+hold_lock "select id from orders where id = 1000 for update"
 
 echo "nothing is updated while the second of two replicas is unreachable"
 export REPLICAS_URL="$and_a_dead_one"
@@ -83,8 +46,7 @@ echo "SIGTERM ends the run, and leaves no statement waiting on the server"
 kill -TERM "$pid"
 finish 143
 grep -q "resume at key 1000" err || fail "it didn't say where a restart begins"
-expect "waiting statements" "$(sql "select count(*) from pg_stat_activity
-  where datname = current_database() and wait_event_type = 'Lock'")" 0
+expect "waiting statements" "$(waiting_statements)" 0
 
 echo "SIGKILL loses no place, and frees the state folder"
 start --timeout 1m --max-lag 30s
@@ -94,8 +56,7 @@ finish 137
 has_saved 1000 || fail "the checkpoint moved"
 
 echo "once the row is free, a restart finishes the job"
-exec 3>&-
-wait "$locker"
+release_lock
 start --max-lag 30s
 finish 0
 expect "output" "$(cat out)" "complete: 4,001 rows updated"

@@ -1,0 +1,52 @@
+# What the scripts share. They keep the program's standard output in `out` and its messages in `err`.
+
+sql() { psql -XqAt -v ON_ERROR_STOP=1 "$DATABASE_URL" -c "$1"; }
+fail() { echo "$1"; cat err; exit 1; }
+expect() { [ "$2" = "$3" ] || fail "$1: expected $3, but got $2"; }
+is_true() { [ "$(sql "select $1")" = t ]; }
+has_saved() { grep -qs "\"resume_at\":$1}" state/checkpoint.json; }
+rows_left() { sql "select count(*) from orders where cents is null"; }
+waiting_statements() {
+  sql "select count(*) from pg_stat_activity
+    where datname = current_database() and wait_event_type = 'Lock'"
+}
+has_waiting_statements() { [ "$(waiting_statements)" = "$1" ]; }
+
+# Waits up to a minute for a command to succeed.
+await() {
+  for _ in $(seq 600); do
+    if "$@"; then return; fi
+    sleep 0.1
+  done
+  fail "gave up waiting for: $*"
+}
+
+# Another session takes a lock with this statement, and keeps it until `release_lock`.
+hold_lock() {
+  mkfifo session
+  psql -XqAt -v ON_ERROR_STOP=1 "$DATABASE_URL" < session > locked &
+  locker=$!
+  exec 3> session
+  echo "begin; $1; select 'held';" >&3
+  await grep -qs held locked
+}
+release_lock() {
+  exec 3>&-
+  wait "$locker"
+}
+
+start() {
+  : > err  # Otherwise the last run's messages could be taken for this one's.
+  "$PROGRAM" orders --set 'cents = price * 100' --state state --batch 64 "$@" > out 2> err 3>&- &
+  pid=$!
+}
+finish() {
+  code=0
+  wait "$pid" || code=$?
+  pid=
+  expect "exit code" "$code" "$1"
+}
+
+pid=
+trap '[ -z "$pid" ] || kill -9 "$pid"' EXIT
+touch err
