@@ -128,7 +128,11 @@ fn work(settings: Settings) {
 }
 
 // Claims count these calls and not the port's, since the database library reads the clock too.
-fn read_clock() -> MonotonicTime { Clock.monotonic() }
+fn read_clock() -> MonotonicTime uses Clock {
+  claim last Clock.monotonic returned result
+
+  Clock.monotonic()
+}
 
 fn ask_lag(replica: Size, timeout: Duration) -> Duration? {
   // Whatever goes wrong, no lag is made up for a replica that didn't report one.
