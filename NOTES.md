@@ -23,6 +23,8 @@
   A pause for lag has no time limit, and uses up no attempts.
 - Lag is noticed at the next question, so work can start for up to `--lag-interval` plus
   `--lag-timeout` after a replica's last good answer. Updates that have started are left to end.
+- An answer's lateness is judged when it's read. So one that arrives while the run is suspended, as
+  by Ctrl-Z, counts as no answer if the run is resumed more than `--lag-timeout` after the question.
 - Retries and the halves of a split count as new work, and the lowest keys go first. No more of the
   table is divided up while as many ranges are open as there are workers.
 - The server's own statement and lock timeouts split a range too. An outage or a deadlock doesn't.

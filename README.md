@@ -41,24 +41,53 @@ in its options, settings or state folder, and by the signal if it was stopped. P
 standard error.
 
 ## What's proved
+**No row is skipped.**
 - The halves of a split cover exactly the original keys, with no overlap. An update of more than one
-  key that times out is always split, and no unfinished key is ever dropped from the schedule.
-- The checkpoint is the lowest key that isn't finished, and a range is only finished when the update
-  of exactly that range is reported as done. What's saved during a run is one of those checkpoints.
-- The keys that are worked out for a restart are all of the table's from the checkpoint on.
-- The schedule starts nothing once it's winding down, and nothing unless each replica's latest answer
-  is recent and within the limit. A question that fails or times out is never taken for an answer.
-- A checkpoint's JSON reads back as it was written.
+  key that's reported as timed out is always split, and no unfinished key is dropped from the schedule.
+- The checkpoint is the lowest key that isn't finished. A range is only finished when the update of
+  exactly that range is confirmed, and it's only confirmed once its transaction has committed.
+- A run takes all the keys from the loaded checkpoint on, within the bounds that the table reports,
+  and it only saves its own schedule's checkpoints. Without a run, the job is only saved as complete
+  if no such key is left.
+- A backfill exits with 0 only if it's complete, and that has been saved.
+- A save is only reported once the file has been durably written. What it wrote reads back as the
+  same checkpoint, and is refused if it's for another job. Nothing else writes to files, apart from
+  making and locking the state folder.
+
+**Nothing starts during lag or a stop.**
+- The schedule starts nothing unless each replica's latest answer is recent and within the limit, and
+  nothing once it's winding down, which is never taken back.
+- It has a place for each server in REPLICAS_URL, and the limits from the command line, and those
+  never change. The times that it's given are read from the clock, with no wait in between.
+- Each replica has a watcher, which asks that replica and records each answer and each silence
+  before it waits or asks again. A question that fails is a silence, and so is an answer that's read
+  later than `--lag-timeout`.
+- A worker makes at most one call on the table for each time that the schedule allows it, without
+  waiting first. It reports each outcome, and only leaves when the schedule sends it away.
+
+## Where the proofs stop
+- They cover the schedule and each task that uses it. That the tasks all share that one schedule, one
+  call at a time, is left to Stet's runtime, so no single claim spans a whole run or a crash.
+- They end at the calls to the database library, the disk and the clock. They don't read the SQL. A
+  statement that has been allowed may still reach the server a little later, as when it has to
+  connect first or the program is suspended just then.
+- The clock stands still while the whole machine sleeps, so that time isn't part of an answer's age.
+  After it wakes, work can start for up to `--lag-interval` plus `--lag-timeout` on an old answer.
+- They don't rule out a panic, or say that a run ever ends.
 
 ## What's only tested
 - All the SQL: finding the keys, updating a range, measuring lag and telling errors apart. It's tested
   on a real Postgres, but the standby there is played by stand-in functions. It hasn't been tried on
   a real streaming replica.
-- That the parts are joined up: options reach the schedule, replicas are asked on time, a restart
-  uses the saved checkpoint and is complete at once only if no key is left, and a signal winds the
-  run down.
-- That a run ends, and how retries are paced.
+- The connections: that each goes to the right server, that every worker has one, and that the
+  database library doesn't retry an update by itself.
+- That a signal winds the run down at once, lets the running statements end, and then saves its place.
+- That a job's identity includes its host, port and database, and that `--no-replicas` is refused
+  if REPLICAS_URL is set.
+- That replicas are asked on time, that a run ends, and how retries are paced.
 - That a restart finishes the job after a kill, a power cut, a failing disk or a lost call.
 
+## What's checked as it runs
 At the start of each run it checks that the key is an integer with no nulls, that row-level security
-hides no rows, that the checkpoint is this job's, and that no other run is using the state folder.
+hides no rows, and that no other run is using the state folder. It also checks that each batch
+ends within the keys that the database was asked about.
