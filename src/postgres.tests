@@ -65,6 +65,22 @@ test "an update includes both ends of its range, and nothing else" {
   expect cents() == [none, 200, 300, 400, none]
 }
 
+// A crash loses whatever the server's log holds beyond the position that it has flushed.
+test "an update is only confirmed once it would survive a crash of the database" {
+  execute("alter table shop.\"Orders\" add written_at pg_lsn")
+  execute("alter role current_user set synchronous_commit = off")
+  job = Job { ..orders, assignments: "written_at = pg_current_wal_insert_lsn()" }
+  on_table(
+    job,
+    table => for key in [2, 3, 50] {
+      expect table.update(keys(key, key)) == :updated(1)
+      expect table.read_one<Int>(
+        "select count(*) from shop.\"Orders\" where written_at >= pg_current_wal_flush_lsn()"
+      ) == 0
+    },
+  )
+}
+
 test "every partition's rows are found and updated" {
   execute("""
     create table shop.parts (id smallint, price int default 1, cents int) partition by range (id)
