@@ -92,6 +92,26 @@ test "a deadlock is only retried by the schedule, which knows about lag" with sc
   })
 }
 
+// A deferred trigger runs as its transaction commits, so it sees what that commit will wait for.
+const commit_log: Sql = """
+  create table commits (waits_for text);
+  create function note_commit() returns trigger language plpgsql
+    as 'begin insert into commits values (current_setting(''synchronous_commit'')); return null; end';
+  create constraint trigger note_commit after update on orders initially deferred
+    for each row execute function note_commit()
+  """
+
+test "every commit waits for the disk, and for any standbys that the database waits for"
+    with scenarios {
+  test_db.run(main, [], autostart: false, existing: [schema, commit_log], () => {
+    usual = each("off", "local", "remote_write", "on", "remote_apply")
+    url = "{test_db.url}&options=-c%20synchronous_commit%3D{usual}"
+    expect run_command("DATABASE_URL={url} {command} --no-replicas").exit_code == 0
+    expect test_db.rows("select distinct waits_for from commits")
+      == [[if usual == "off" { "local" } else { usual }]]
+  })
+}
+
 test "a database that's down at the start ends the run with 1" with scenarios {
   with_database(() => {
     set_peer("sql", :down)
