@@ -12,7 +12,7 @@
 2. The pieces of a split cover exactly the keys of the range that was split.
 3. No new work starts while any replica lags too far behind, and a replica that won't report its lag
    counts as lagging.
-4. A range is only finished once the database has confirmed its update.
+4. A range is only finished once the database has confirmed that its update is on disk.
 5. When told to stop, the run starts nothing new, lets what's running end, and saves its place.
 6. However a run ends, restarting it skips no row, and it only reports success once every row is done.
 
@@ -35,5 +35,6 @@
   host changes in a failover, edit `database` in the state folder's checkpoint.json to resume.
 - A job that's complete stays complete. To run it again, delete its state folder.
 - The table's and the key's names are case-sensitive, and the table's may be `schema.name`.
-- A confirmed update is trusted. If a failover or a restore loses commits, start the job over.
+- Each update waits for the database's disk, even if `synchronous_commit` is off. It only waits for a
+  standby if the database is set to. If a failover or a restore loses commits, start the job over.
 - If the database can't be reached at the start, the run fails at once, with no retries.

@@ -10,7 +10,7 @@ pub port Table {
   batch_end(keys: Range, rows: Int) within forever -> found(Int) | failed(Problem)
     guarded claim if result is :found(end) { keys.has(end) }
 
-  // `updated` means that the change has been committed for all of these keys.
+  // `updated` means that the change has been committed for all of these keys, and is on disk.
   update(keys: Range) within forever -> updated(rows: Size) | failed(Problem)
 }
 

@@ -71,6 +71,13 @@ fn PostgresTable.read_one<R: sql.Row + Owned>(self, query: Sql) -> R? {
   with db.Db = @database { db.one<R>(db.unchecked(query)) }
 }
 
+// With this setting off, a crash of the server could lose an update that the checkpoint has passed.
+// Each of its other values already waits for the disk, and some for a standby too.
+const commit_to_disk: Sql = """
+  select set_config('synchronous_commit', 'local', true)
+  where current_setting('synchronous_commit') = 'off'
+  """
+
 pub PostgresTable is Table {
   fn key_bounds(self) -> Table.key_bounds {
     survey = @read_one<Survey>("""
@@ -118,7 +125,10 @@ pub PostgresTable is Table {
 
     // The library cancels a late statement at the server only if it's in a transaction.
     rows = with db.Db = @database {
-      db.transaction(tx => tx.execute_and_count(db.unchecked(statement))) catch e {
+      db.transaction(tx => {
+        tx.execute(db.unchecked(commit_to_disk))
+        tx.execute_and_count(db.unchecked(statement))
+      }) catch e {
         return :failed(problem_of(e))
       }
     }
