@@ -112,6 +112,13 @@ test "a comment or an `or` in the operator's SQL doesn't widen an update" {
   expect cents() == [none, 7, none, 7, none]
 }
 
+test "an evening in New York is dated that day, in a database that keeps New York's time" {
+  execute("alter role current_user set timezone = 'America/New_York'")
+  job = Job { ..orders, assignments: "cents = extract(day from timestamptz '2027-01-01 22:00-05')" }
+  expect on_table(job, table => table.update(keys(2, 2))) == :updated(1)
+  expect cents() == [none, 1, none, none, none]
+}
+
 test "a bad row is a refusal, and leaves its whole range as it was" {
   expect on_table(
     Job { ..orders, assignments: "cents = 100 / (4 - price)" },
