@@ -112,6 +112,33 @@ test "every commit waits for the disk, and for any standbys that the database wa
   })
 }
 
+const visits: Sql = """
+  create table visits (id int primary key, at timestamptz, day date, due timestamptz, stamp timestamp);
+  insert into visits (id, at)
+    select n, timestamptz '2027-01-01 00:30Z' + n * interval '15 days 7 hours' from generate_series(0, 23) n;
+  create function stamp() returns trigger language plpgsql as 'begin new.stamp = new.at; return new; end';
+  create trigger stamp before update on visits for each row execute function stamp()
+  """
+
+test "--set, --where and the table's triggers all work in the database's own time zone"
+    with scenarios {
+  zone = each("UTC", "America/New_York", "Asia/Kathmandu", "Pacific/Kiritimati")
+  in_zone = sql.any_sql("alter role current_user set timezone = '{zone}'")
+  test_db.run(main, [], autostart: false, existing: [visits, in_zone], () => {
+    job = `visits --set "day = at, due = '2027-07-01 09:00'" --where "at::time < '12:00'" --batch 5`
+    result = run_command("{job} --state state --no-replicas")
+    expect test_db.rows("select id, day, due, stamp from visits where day is not null order by id")
+      == test_db.rows("""
+        select id, here::date, timestamp '2027-07-01 09:00' at time zone {zone}, here
+        from visits, lateral (select at at time zone {zone} as here) local
+        where here::time < '12:00' order by id
+        """)
+
+    // Nor is the operator told that it's otherwise.
+    expect result.exit_code == 0 and result.stderr == "updating keys 0 to 23\n"
+  })
+}
+
 test "a database that's down at the start ends the run with 1" with scenarios {
   with_database(() => {
     set_peer("sql", :down)
