@@ -34,6 +34,8 @@
 - A job is its host, port, database, table, key, `--set` and `--where`, as they were written. If the
   host changes in a failover, edit `database` in the state folder's checkpoint.json to resume.
 - A job that's complete stays complete. To run it again, delete its state folder.
+- `--set`, `--where` and the table's triggers run in the time zone that the server gives this user,
+  as in psql. Dates, floats and bytes are always turned into text in Postgres's default formats.
 - The table's and the key's names are case-sensitive, and the table's may be `schema.name`.
 - Each update waits for the database's disk, even if `synchronous_commit` is off. It only waits for a
   standby if the database is set to. If a failover or a restore loses commits, start the job over.

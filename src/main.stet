@@ -12,7 +12,7 @@ import ./attempts { Problem }
 import ./checkpoints { Checkpoints, StateFolder, Unusable }
 import ./database { Replicas, Table }
 import ./job { Job }
-import ./postgres { PostgresReplicas, PostgresTable }
+import ./postgres { PostgresReplicas, PostgresTable, WithoutUtcNotice }
 import ./runner { CantSave }
 import ./schedule { Count, Status }
 
@@ -199,7 +199,10 @@ fn main() -> u8 {
 
   // This is long enough for the running statements to end or be canceled, and for the last save.
   grace = options.timeout + 10s + runner.save_timeout
-  (exit_code, received) = sockets.until_signal([:int, :term, :hup], grace, () => run(options))
+  (exit_code, received) = with Log = WithoutUtcNotice {} {
+    sockets.until_signal([:int, :term, :hup], grace, () => run(options))
+  }
+
   if exit_code != 0 and received is some(signal) { Signals.exit_with_signal(signal) }
   exit_code
 }

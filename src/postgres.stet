@@ -1,6 +1,7 @@
 // The table and its replicas, on PostgreSQL.
 import error
 import sql
+import system
 import tasks
 import server/db
 import ./attempts { Problem }
@@ -78,6 +79,20 @@ const commit_to_disk: Sql = """
   where current_setting('synchronous_commit') = 'off'
   """
 
+// The library's sessions are in UTC, but the operator's SQL and the table's triggers have to give
+// what they would in any other session.
+const use_database_time_zone: Sql = "set local time zone default"
+
+// A log without the library's notice that statements run in UTC, which isn't true of the updates.
+pub data WithoutUtcNotice {}
+
+pub WithoutUtcNotice is Log {
+  forward line, is_enabled
+  fn record(self, record: system.LogRecord) {
+    if not record.message.starts_with("the database's time zone isn't UTC") { Log.record(record) }
+  }
+}
+
 pub PostgresTable is Table {
   fn key_bounds(self) -> Table.key_bounds {
     survey = @read_one<Survey>("""
@@ -127,6 +142,7 @@ pub PostgresTable is Table {
     rows = with db.Db = @database {
       db.transaction(tx => {
         tx.execute(db.unchecked(commit_to_disk))
+        tx.execute(db.unchecked(use_database_time_zone))
         tx.execute_and_count(db.unchecked(statement))
       }) catch e {
         return :failed(problem_of(e))
