@@ -58,6 +58,15 @@ test "mistakes in the setup end the run with 2, before it changes anything" with
   })
 }
 
+test "an option that's given twice is refused, so that neither is quietly dropped" with scenarios {
+  with_database(() => {
+    (option, extra) = each(("--where", "--where id<30 --where price>1"), ("--set", "--set price=0"))
+    expect run_command("{command} --no-replicas {extra}")
+      == CommandResult { exit_code: 2, stderr: "backfill: {option} was given twice (see --help)\n" }
+    expect test_db.rows("select id from orders where (cents is not null or price = 0)").is_empty()
+  })
+}
+
 test "a state folder isn't reused for another job" with scenarios {
   with_database(() => {
     expect run_command("{command} --no-replicas --where price<3").stdout
