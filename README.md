@@ -32,6 +32,8 @@ the `--state` folder, so give each job its own. A row may be updated more than o
 | `--lag-interval TIME` | 1s | How often each replica is asked |
 | `--lag-timeout TIME` | 2s | A replica that takes longer to answer counts as lagging |
 
+Each option can be given once. To fill in several columns, write `--set 'a = 1, b = 2'`.
+
 Retries wait 1s, 2s, 4s and so on, up to a minute, while the other workers carry on. When a key or a
 range has used up its attempts, or the database refuses a statement, the run winds down, saves its
 place and names those keys.

@@ -195,7 +195,7 @@ fn main() -> u8 {
     any backfill(_) returned status { status.checkpoint is :complete }
   }
 
-  options = cli.read<Options>("backfill") catch e { return cli.report(e) }
+  options = cli.read<Options>("backfill", reject_repeats: true) catch e { return cli.report(e) }
 
   // This is long enough for the running statements to end or be canceled, and for the last save.
   grace = options.timeout + 10s + runner.save_timeout
