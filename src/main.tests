@@ -86,6 +86,16 @@ test "a state folder isn't reused for the same table in another database" with s
   })
 }
 
+const tenant: Sql = "create schema tenant; create table tenant.orders as table orders"
+
+test "one tenant's finished job isn't taken for another's, in a schema of its own" with scenarios {
+  test_db.run(main, [], autostart: false, existing: [schema, tenant], () => {
+    expect run_command("{command} --no-replicas").exit_code == 0
+    other = run_command("DATABASE_URL={test_db.url}&schema=tenant {command} --no-replicas")
+    expect other.exit_code == 2 and other.stderr.contains("its checkpoint is for another job")
+  })
+}
+
 // A sequence counts the calls, since a rollback doesn't undo that.
 const deadlock: Sql = """
   create sequence tries;
