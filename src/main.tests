@@ -96,6 +96,46 @@ test "one tenant's finished job isn't taken for another's, in a schema of its ow
   })
 }
 
+fn execute(statement: Sql) {
+  with db.Pool = db.new_pool(), db.Db = test_db.of_scene() {
+    _ = db.execute(db.unchecked(statement))
+  }
+}
+
+// What may happen between two runs of the very same command.
+table Change   | is_same_table: Bool | statements: Str {
+  search_path  | false               | "alter role current_user set search_path = tenant"
+  users_schema | false               | "create schema authorization current_user; create table orders as table tenant.orders"
+  made_again   | false               | "drop table orders; create table orders as table tenant.orders"
+  swapped      | false               | "alter table orders rename to old; alter table tenant.orders set schema public"
+  longer_path  | true                | "alter role current_user set search_path = public, tenant"
+  rewritten    | true                | "alter table orders alter id type bigint"
+}
+
+test "a checkpoint is used for the table that it was saved for, and for no other" with scenarios {
+  test_db.run(main, [], autostart: false, existing: [schema, tenant], () => {
+    is_finished = each(true, false)
+
+    // overflows
+    if not is_finished {
+      execute("update orders set price = 2000000000 where id = 50")
+    }
+
+    expect run_command("{command} --no-replicas").exit_code == if is_finished { 0 } else { 1 }
+    execute("update orders set price = 5 where id = 50")
+
+    change = each(Change.all)
+    for statement in change.statements.split(';') { execute(sql.any_sql(statement)) }
+    again = run_command("{command} --no-replicas")
+    if change.is_same_table {
+      expect again.stdout == "complete: {if is_finished { 0 } else { 2 }} rows updated\n"
+      expect rows_left() == 0
+    } else {
+      expect again.exit_code == 2 and again.stderr.contains("its checkpoint is for another job")
+    }
+  })
+}
+
 // A sequence counts the calls, since a rollback doesn't undo that.
 const deadlock: Sql = """
   create sequence tries;
