@@ -32,7 +32,9 @@
 - A stop waits for the running statements. A second Ctrl-C ends the program at once, and so does a
   wind-down that takes 40 seconds longer than `--timeout`. The last saved checkpoint then stands.
 - A job is its host, port, database, table, key, `--set` and `--where`, as they were written. If the
-  host changes in a failover, edit `database` in the state folder's checkpoint.json to resume.
+  host changes in a failover, edit the job's `database` in the state folder's checkpoint.json to resume.
+- A checkpoint is refused if the name now leads to another table, as in another schema or after a dump
+  and restore. If it really holds the same rows, remove `table_id` from checkpoint.json to resume.
 - A job that's complete stays complete. To run it again, delete its state folder.
 - `--set`, `--where` and the table's triggers run in the time zone that the server gives this user,
   as in psql. Dates, floats and bytes are always turned into text in Postgres's default formats.

@@ -1,21 +1,22 @@
 // Where the checkpoint is kept between runs.
 import io
 import json { Json }
-import ./job { Job }
+import ./job { Job, TableId }
 import ./progress { Checkpoint }
 
 pub port Checkpoints {
   save(checkpoint: Checkpoint) keeps within forever -> saved | failed(Text)
 }
 
-data Saved { job: Job, checkpoint: Checkpoint }
+// A file that has no `table_id` is matched by its job alone.
+data Saved { job: Job, checkpoint: Checkpoint, table_id: TableId? = none }
 
 Saved is Json { is_saved = true }
 
 // A checkpoint reads back as it was written, whatever its key.
 claim every saved: Saved { json.try_decode<Saved>(json.encode(saved)) == saved }
 
-pub type Unusable = in_use | damaged(Text) | other_job(Job)
+pub type Unusable = in_use | damaged(Text) | other_job(Job) | other_table
 
 pub Unusable is Shown {
   fn text(self) -> Text {
@@ -23,32 +24,37 @@ pub Unusable is Shown {
       :in_use => "another run is using it"
       :damaged(reason) => "its checkpoint is damaged: {reason}"
       :other_job(job) => "its checkpoint is for another job, {json.encode(job)}. Use another folder, or delete this one to start over."
+      :other_table => "its checkpoint is for another job, on a different table of the same name. Use another folder, or delete this one to start over."
     }
   }
 }
 
 // A job's state folder, which no other run can open while this value lasts.
-pub type StateFolder { file: Path, job: Job, lock: io.Lock }
+pub type StateFolder { file: Path, job: Job, table_id: TableId, lock: io.Lock }
 
-pub fn StateFolder.open(folder: Path, take job: Job) -> StateFolder {
-  claim if succeeds { result.job == old job }
+pub fn StateFolder.open(folder: Path, take job: Job, take table_id: TableId) -> StateFolder {
+  claim if succeeds { result.job == old job and result.table_id == old table_id }
 
   io.make_folders(folder)
   lock = io.lock("{folder}/", wait: 0s) catch io.Error { reason: :busy, .. } {
     fail Unusable.in_use
   }
 
-  StateFolder { file: "{folder}/checkpoint.json", job, lock }
+  StateFolder { file: "{folder}/checkpoint.json", job, table_id, lock }
+}
+
+spec fn Saved.belongs_in(self, folder: StateFolder) -> Bool {
+  @job == folder.job and (@table_id is none or @table_id == folder.table_id)
 }
 
 // Returns none if the job has never run.
 pub fn StateFolder.load(self) -> Checkpoint? {
-  // It only returns what the file says, and only if that's about this job.
+  // It only returns what the file says, and only if that's about this job and this table.
   claim before io.read(path, _) { identical(path, @file) }
   claim if succeeds and result is some(checkpoint) {
     any io.read(_, _) returned contents {
       json.decode_strict<Saved>(contents) returns saved
-        and saved.job == @job
+        and saved.belongs_in(self)
         and saved.checkpoint == checkpoint
     }
   }
@@ -57,7 +63,11 @@ pub fn StateFolder.load(self) -> Checkpoint? {
   claim every io.read(_, _) returned contents {
     every saved: Saved {
       if json.spells(contents, saved) {
-        if saved.job == @job { succeeds and result == saved.checkpoint } else { fails Unusable }
+        if saved.belongs_in(self) {
+          succeeds and result == saved.checkpoint
+        } else {
+          fails Unusable
+        }
       }
     }
   }
@@ -65,21 +75,23 @@ pub fn StateFolder.load(self) -> Checkpoint? {
   contents = io.read(@file) catch io.Error { reason: :missing, .. } { return none }
   saved = json.decode_strict<Saved>(contents) catch e { fail Unusable.damaged("{e}") }
   if saved.job != @job { fail Unusable.other_job(saved.job) }
+  if saved.table_id is some(id) and id != @table_id { fail Unusable.other_table }
   saved.checkpoint
 }
 
 pub StateFolder is Checkpoints {
   fn save(self, checkpoint: Checkpoint) -> Checkpoints.save {
-    // It writes this job and this checkpoint, and only says so once they're safely on the disk.
+    // It writes this job, table and checkpoint, and only says so once they're safely on the disk.
     claim before io.save(path, contents, is_durable) {
       identical(path, @file)
         and is_durable
-        and json.spells(contents, Saved { job: @job, checkpoint })
+        and json.spells(contents, Saved { job: @job, checkpoint, table_id: @table_id })
     }
 
     claim if result is :saved { io.save returned _ }
 
-    io.save(@file, json.encode(Saved { job: @job, checkpoint })) catch e { return :failed("{e}") }
+    saved = Saved { job: @job, checkpoint, table_id: @table_id }
+    io.save(@file, json.encode(saved)) catch e { return :failed("{e}") }
     :saved
   }
 }

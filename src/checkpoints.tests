@@ -10,13 +10,15 @@ const orders = Job {
   condition: none,
 }
 
+const orders_id = TableId { database: "shop", oid: 16402 }
+
 fn save_for(job: Job, checkpoint: Checkpoint) {
-  with Checkpoints = StateFolder.open("state", job) {
+  with Checkpoints = StateFolder.open("state", job, orders_id) {
     expect Checkpoints.save(checkpoint) == :saved
   }
 }
 
-fn load_for(job: Job) -> Checkpoint? { StateFolder.open("state", job).load() }
+fn load_for(job: Job) -> Checkpoint? { StateFolder.open("state", job, orders_id).load() }
 
 test "a job that has never run has no checkpoint" { expect load_for(orders) is none }
 
@@ -38,6 +40,20 @@ test "another job's checkpoint is refused, since it would skip rows" {
   expect load_for(other) fails Unusable.other_job(_)
 }
 
+test "so is a checkpoint for another table of the same name" {
+  save_for(orders, :resume_at(500))
+  other = each(TableId { ..orders_id, database: "staging" }, TableId { ..orders_id, oid: 16403 })
+  expect StateFolder.open("state", orders, other).load() fails Unusable.other_table
+}
+
+test "a checkpoint file is read with or without its table's id" {
+  job = `"job":{"database":"db:5432/shop","table":"orders","key":"id","assignments":"cents = price * 100"}`
+  table_id = each("", `,"table_id":{"database":"shop","oid":16402}`)
+  io.make_folders("state")
+  io.save("state/checkpoint.json", "\{" + job + `,"checkpoint":{"resume_at":500}` + table_id + "}")
+  expect load_for(orders) == :resume_at(500)
+}
+
 test "a damaged checkpoint is refused" {
   save_for(orders, :resume_at(500))
   whole = io.read("state/checkpoint.json")
@@ -52,14 +68,14 @@ test "a checkpoint that can't be read isn't taken for a job that has never run" 
 }
 
 test "a folder is used by one run at a time" {
-  first = StateFolder.open("state", orders)
+  first = StateFolder.open("state", orders, orders_id)
   expect load_for(orders) fails Unusable.in_use
   _ = take first
   expect load_for(orders) is none
 }
 
 test "a save that fails says why" {
-  with Checkpoints = StateFolder.open("state", orders) {
+  with Checkpoints = StateFolder.open("state", orders, orders_id) {
     Disk.write_at.answer_next(:failed(:full))
     expect Checkpoints.save(:complete) is :failed(_)
   }

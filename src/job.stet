@@ -1,5 +1,6 @@
-// What the operator asked for.
+// What the operator asked for, and which table that meant.
 import json { Json }
+import sql
 
 // A checkpoint only means something for the job that it was saved by.
 pub data Job is Json {
@@ -9,3 +10,8 @@ pub data Job is Json {
   assignments: Text,  // SQL, as after SET
   condition: Text?,   // SQL, as after WHERE
 }
+
+// The table that a job's names led to. The same names can lead to another, as by a search path or a
+// table that's made again. A failover keeps both of these, and so does rewriting the table.
+pub data TableId is Json { database: Text, oid: Int }
+pub TableId is sql.Row

@@ -114,7 +114,10 @@ fn backfill(options: Options) -> Status {
   }
 
   // The checkpoint belongs to the very job that's run on the table.
-  claim before StateFolder.open(_, job) { is_job_of(job, options) }
+  claim before StateFolder.open(_, job, table_id) {
+    is_job_of(job, options) and PostgresTable.identify returned table_id
+  }
+
   claim before PostgresTable.new(_, job) { is_job_of(job, options) }
 
   claim if succeeds { runner.backfill returned result }
@@ -141,11 +144,10 @@ fn backfill(options: Options) -> Status {
     lag_timeout: options.lag_timeout,
   }
 
-  folder = StateFolder.open(options.state.path(), job)
+  table = PostgresTable.new(primary, job)
+  folder = StateFolder.open(options.state.path(), job, table.identify(options.timeout))
   saved = folder.load()
-  with Checkpoints = folder,
-      Table = PostgresTable.new(primary, job),
-      Replicas = PostgresReplicas { primary, replicas } {
+  with Checkpoints = folder, Table = table, Replicas = PostgresReplicas { primary, replicas } {
     runner.backfill(saved, run_settings)
   }
 }

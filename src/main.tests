@@ -80,8 +80,9 @@ test "a state folder isn't reused for the same table in another database" with s
   with_database(() => {
     expect run_command("{command} --no-replicas").exit_code == 0
     server = each("127.0.0.1:5432/staging", "127.0.0.1:5434/app", "127.0.0.2:5432/app")
-    other =
-      run_command("DATABASE_URL=postgres://app@{server}?sslmode=disable {command} --no-replicas")
+    saved = read_file("state/checkpoint.json") else panic("a finished job is saved")
+    write_file("state/checkpoint.json", saved.replace("127.0.0.1:5432/app", server))
+    other = run_command("{command} --no-replicas")
     expect other.exit_code == 2 and other.stderr.contains("its checkpoint is for another job")
   })
 }

@@ -6,7 +6,7 @@ import tasks
 import server/db
 import ./attempts { Problem }
 import ./database { Replicas, Table }
-import ./job { Job }
+import ./job { Job, TableId }
 import ./ranges { Range }
 
 // The database library doesn't pass on the server's own words, which may hold a row's data.
@@ -70,6 +70,19 @@ fn Survey.objection(self) -> Text? {
 
 fn PostgresTable.read_one<R: sql.Row + Owned>(self, query: Sql) -> R? {
   with db.Db = @database { db.one<R>(db.unchecked(query)) }
+}
+
+pub fn PostgresTable.identify(self, timeout: Duration) -> TableId {
+  id = tasks.limit_waits(
+    timeout,
+    () => @read_one<TableId>(
+      "select current_database() as database, {@quoted_table}::text::regclass::oid::bigint as oid"
+    ) catch e {
+      fail problem_of(e)
+    },
+  )
+
+  id else panic("a select with no from has a row")
 }
 
 // With this setting off, a crash of the server could lose an update that the checkpoint has passed.
