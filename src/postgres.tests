@@ -112,6 +112,12 @@ test "a comment or an `or` in the operator's SQL doesn't widen an update" {
   expect cents() == [none, 7, none, 7, none]
 }
 
+test "--set may have an escape in a string" {
+  job = Job { ..orders, assignments: `cents = ascii(E'\n')` }
+  expect on_table(job, table => table.update(keys(2, 2))) == :updated(1)
+  expect cents() == [none, 10, none, none, none]
+}
+
 test "an evening in New York is dated that day, in a database that keeps New York's time" {
   execute("alter role current_user set timezone = 'America/New_York'")
   job = Job { ..orders, assignments: "cents = extract(day from timestamptz '2027-01-01 22:00-05')" }
