@@ -118,6 +118,46 @@ test "--set may have an escape in a string" {
   expect cents() == [none, 10, none, none, none]
 }
 
+// Each is one of Postgres's ways to write a string, beside the text that it stands for.
+const strings: List<(Text, Text)> = [
+  (`'it''s; -- $1 {é}'`, `it's; -- $1 {é}`),
+  (`'C:\'`, `C:\`),
+  (`E'it\'s\t\\'`, "it's\t\\"),
+  (`U&'\00e9'`, "é"),
+  (`$$it's; -- \$$`, `it's; -- \`),
+  (`$tag$a $$ b$tag$`, "a $$ b"),
+  (`/* it's /* nested */ */ 'a'`, "a"),
+]
+
+test "--set and --where reach the server as they were written" {
+  (literal, text) = each(strings)
+  execute("alter table shop.\"Orders\" add wanted text, add written text")
+  execute("update shop.\"Orders\" set wanted = {text} where id in (3, 50)")
+  job = Job { ..orders, assignments: "written = {literal}", condition: "wanted = {literal}" }
+  on_table(job, table => {
+    expect table.update(keys(2, 3)) == :updated(1)
+    expect table.read_one<Int>("select id from shop.\"Orders\" where written = {text}") == 3
+  })
+}
+
+test "a second statement in the operator's SQL is refused, and changes nothing" {
+  job = each(
+    Job { ..orders, assignments: "cents = 1; update shop.\"Orders\" set cents = 2" },
+    Job { ..orders, condition: "true); update shop.\"Orders\" set cents = (2" },
+  )
+  expect on_table(job, table => table.update(keys(2, 3)))
+    == :failed(:rejected("syntax error (SQLSTATE 42601)"))
+  expect cents() == [none, none, none, none, none]
+}
+
+test "an update reaches the lowest and the highest key that a table can have" {
+  for key in [Int.min_value(), Int.max_value()] {
+    expect on_table(orders, table => table.update(keys(key, key))) == :updated(1)
+  }
+
+  expect cents() == [100, none, none, none, 500]
+}
+
 test "an evening in New York is dated that day, in a database that keeps New York's time" {
   execute("alter role current_user set timezone = 'America/New_York'")
   job = Job { ..orders, assignments: "cents = extract(day from timestamptz '2027-01-01 22:00-05')" }
