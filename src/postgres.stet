@@ -34,21 +34,25 @@ fn problem_of(e: error.Error) -> Problem {
 pub type PostgresTable {
   database: read db.Database,
   table: Sql,
-  quoted_table: Text,  // the same name, to send as a value
   key: Sql,
-  assignments: Sql,
-  condition: Sql,
+  quoted_table: Text,  // the same names, as text
+  quoted_key: Text,
+  assignments: Text,
+  condition: Text,
 }
+
+fn quoted(name: Str) -> Text { `"` + name.replace(`"`, `""`) + `"` }
 
 pub fn PostgresTable.new(database: db.Database, job: Job) -> PostgresTable {
   // A line break ends any comment in the operator's SQL, which would otherwise hide what follows.
   PostgresTable {
     database,
     table: Sql.join(job.table.split('.').map(name => sql.any_name(name)), "."),
-    quoted_table: job.table.split('.').map(name => "\"{name}\"").join("."),
     key: sql.any_name(job.key),
-    assignments: sql.any_sql("{job.assignments}\n"),
-    condition: sql.any_sql("{job.condition else "true"}\n"),
+    quoted_table: job.table.split('.').map(quoted).join("."),
+    quoted_key: quoted(job.key),
+    assignments: "{job.assignments}\n",
+    condition: "{job.condition else "true"}\n",
   }
 }
 
@@ -146,10 +150,12 @@ pub PostgresTable is Table {
     // An update is only confirmed once its transaction has committed.
     claim if result is :updated(_) { db.transaction returned _ }
 
-    statement: Sql = """
-      update {@table} set {@assignments}
-      where {@key} between {keys.first} and {keys.last} and ({@condition})
-      """
+    // This is all text, because beside a value or a name the library refuses some valid strings,
+    // such as E'\n'. The server still only accepts a single statement.
+    statement = sql.any_sql("""
+      update {@quoted_table} set {@assignments}
+      where {@quoted_key} between {keys.first} and {keys.last} and ({@condition})
+      """)
 
     // The library cancels a late statement at the server only if it's in a transaction.
     rows = with db.Db = @database {
