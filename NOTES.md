@@ -6,6 +6,18 @@
   fill in the column itself for rows that it adds, or gives another key, once the backfill has begun.
 - **Should a key that keeps timing out end the run?** It does, once its attempts are used up. The
   checkpoint can't pass it, so a restart would repeat all the work that was done beyond it.
+- **Should a `--set` that changes the key be refused?** It isn't checked. Rows then move into later
+  ranges: `id = id + 3` updated one row seven times, and exited with 0. A check would cost each update.
+- **Should a view be refused?** It's accepted, and rows that row-level security hides beneath it are
+  left out with no warning. Refusing views would also stop jobs that are meant for a view's rows.
+- **Should a replica have to prove that it follows this primary?** It doesn't. A standby of another
+  cluster whose log is further along always counts as having no lag. Comparing the clusters' ids would
+  catch that mistake in REPLICAS_URL, but needs a function that a server may not allow.
+- **Should a range be split at its middle row?** It's split at its middle key. So a slow batch that spans
+  a huge gap in the keys can time out some 60 times in a row, which is ten minutes by default. Finding
+  the middle row would take another query for each split.
+- **Should time while the machine sleeps count in the age of a replica's answer?** It doesn't, so work can
+  start for a few seconds on an old answer. The wall clock would count it, but can also jump.
 
 ## Rules that must always hold
 1. The checkpoint never passes a range that isn't finished, however many later ranges are.
@@ -27,7 +39,8 @@
   by Ctrl-Z, counts as no answer if the run is resumed more than `--lag-timeout` after the question.
 - Retries and the halves of a split count as new work, and the lowest keys go first. No more of the
   table is divided up while as many ranges are open as there are workers.
-- The server's own statement and lock timeouts split a range too. An outage or a deadlock doesn't.
+- The server's own statement and lock timeouts split a range too. A deadlock or a refused connection
+  doesn't, but a database that goes silent can't be told from a slow one.
 - The checkpoint is saved every second if it has moved, and at the end. A failed save ends the run.
 - A stop waits for the running statements. A second Ctrl-C ends the program at once, and so does a
   wind-down that takes 40 seconds longer than `--timeout`. The last saved checkpoint then stands.
@@ -35,6 +48,7 @@
   host changes in a failover, edit the job's `database` in the state folder's checkpoint.json to resume.
 - A checkpoint is refused if the name now leads to another table, as in another schema or after a dump
   and restore. If it really holds the same rows, remove `table_id` from checkpoint.json to resume.
+  This is checked when a run begins, so don't swap the table while one is going.
 - A job that's complete stays complete. To run it again, delete its state folder.
 - `--set`, `--where` and the table's triggers run in the time zone that the server gives this user,
   as in psql. Dates, floats and bytes are always turned into text in Postgres's default formats.

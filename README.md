@@ -43,9 +43,9 @@ in its options, settings or state folder, and by the signal if it was stopped. P
 standard error.
 
 ## What's proved
-**No row is skipped.**
-- The halves of a split cover exactly the original keys, with no overlap. An update of more than one
-  key that's reported as timed out is always split, and no unfinished key is dropped from the schedule.
+**The checkpoint never passes a key that isn't finished.**
+- The halves of a split cover exactly the original keys, with no overlap. When the schedule is told
+  that an update of several keys timed out, it always splits them. It never drops an unfinished key.
 - The checkpoint is the lowest key that isn't finished. A range is only finished when the update of
   exactly that range is confirmed, and it's only confirmed once its transaction has committed.
 - A run takes all the keys from the loaded checkpoint on, within the bounds that the table reports,
@@ -53,10 +53,10 @@ standard error.
   if no such key is left.
 - A backfill exits with 0 only if it's complete, and that has been saved.
 - A save is only reported once the file has been durably written. What it wrote reads back as the
-  same checkpoint, and is refused if it's for another job. Nothing else writes to files, apart from
-  making and locking the state folder.
+  same checkpoint, and is refused if it's for another job or another table. Nothing else writes to
+  files, apart from making and locking the state folder.
 
-**Nothing starts during lag or a stop.**
+**No work is handed out once lag or a stop has been noticed.**
 - The schedule starts nothing unless each replica's latest answer is recent and within the limit, and
   nothing once it's winding down, which is never taken back.
 - It has a place for each server in REPLICAS_URL, and the limits from the command line, and those
@@ -70,6 +70,9 @@ standard error.
 ## Where the proofs stop
 - They cover the schedule and each task that uses it. That the tasks all share that one schedule, one
   call at a time, is left to Stet's runtime, so no single claim spans a whole run or a crash.
+- They're about keys, and not rows. A row that's added or given another key during the job may be
+  missed, and the run still reports that it's complete.
+- Lag is only noticed at the next question, up to `--lag-interval` plus `--lag-timeout` later.
 - They end at the calls to the database library, the disk and the clock. They don't read the SQL. A
   statement that has been allowed may still reach the server a little later, as when it has to
   connect first or the program is suspended just then.
@@ -81,11 +84,13 @@ standard error.
 - All the SQL: finding the keys, updating a range, measuring lag and telling errors apart. It's tested
   on a real Postgres, but the standby there is played by stand-in functions. It hasn't been tried on
   a real streaming replica.
+- That a commit waits for the database's disk, and that an update runs in the database's time zone.
 - The connections: that each goes to the right server, that every worker has one, and that the
   database library doesn't retry an update by itself.
 - That a signal winds the run down at once, lets the running statements end, and then saves its place.
-- That a job's identity includes its host, port and database, and that `--no-replicas` is refused
-  if REPLICAS_URL is set.
+- That a job's identity includes its host, port and database, and that two tables of the same name
+  are told apart.
+- That a repeated option is refused, and so is `--no-replicas` if REPLICAS_URL is set.
 - That replicas are asked on time, that a run ends, and how retries are paced.
 - That a restart finishes the job after a kill, a power cut, a failing disk or a lost call.
 
@@ -93,3 +98,6 @@ standard error.
 At the start of each run it checks that the key is an integer with no nulls, that row-level security
 hides no rows, and that no other run is using the state folder. It also checks that each batch
 ends within the keys that the database was asked about.
+
+The check of row-level security is only for the table that's named. Given a view, the run updates the
+rows that the view shows.
