@@ -42,6 +42,13 @@ test "ranges that are too slow are split until they fit" {
   expect Rows.filled.size == 100
 }
 
+test "twenty slow rows cost three timeouts, even if the last key is far from the others" {
+  Rows.keys = Rows.keys[..19] + [each(20, 9_000_000_000_000_000_000)]
+  Rows.time_per_row = 150ms
+  expect backfill(none, Settings { ..usual, batch_rows: 20 }).checkpoint == :complete
+  expect Table.update.calls.count(call => call.result is not some(:updated(_))) == 3
+}
+
 test "an update with no answer is split if it was late, and repeated if the answer was garbled" {
   (answer, next_last) = each<(Table.update, Int)>((:timed_out, 5), (:canceled, 5), (:malformed, 10))
   Table.update.answer_next(answer)

@@ -33,11 +33,12 @@ hold_lock() {
 release_lock() {
   exec 3>&-
   wait "$locker"
+  rm session locked
 }
 
 start() {
   : > err  # Otherwise the last run's messages could be taken for this one's.
-  "$PROGRAM" orders --set 'cents = price * 100' --state state --batch 64 "$@" > out 2> err 3>&- &
+  "$PROGRAM" orders --set 'cents = price * 100' --state state --batch "$batch" "$@" > out 2> err 3>&- &
   pid=$!
 }
 finish() {
@@ -47,6 +48,7 @@ finish() {
   expect "exit code" "$code" "$1"
 }
 
+batch=64
 pid=
 trap '[ -z "$pid" ] || kill -9 "$pid"' EXIT
 touch err
