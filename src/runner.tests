@@ -377,3 +377,65 @@ test "any table is filled in, through stops, locks and lag" (
   expect Rows.lowest_unfilled() is none
   expect Rows.most_running <= workers
 }
+
+// The rows that have one key, and how far that is from the key before it.
+data Group { gap: Gap, rows: GroupSize, is_locked: Bool }
+type Gap = Int where 1 <= it <= 1 << 58
+type GroupSize = Int where 1 <= it <= 3
+type Groups = List<Group> where 1 <= it.size <= 16
+
+fn fill_table(groups: [Group]) {
+  Rows.keys = []
+  Rows.locked.clear()
+  Rows.filled.clear()
+  Rows.updates.clear()
+  var key = -(1 << 60)
+  for group in groups {
+    key += group.gap
+    Rows.keys.grow_by(group.rows, key)
+    if group.is_locked { Rows.locked.add(key) }
+  }
+}
+
+fn rows_up_to(last: Int) -> Int { Rows.keys.count(key => key <= last) }
+
+// Runs a backfill, and returns the rows of each update that it tried, by their places in the table.
+fn rows_tried(groups: [Group], settings: Settings) -> List<(Int, Int)> {
+  fill_table(groups)
+  _ = backfill(none, settings)
+  Rows.updates.map(update => (rows_up_to(update.keys.first - 1), rows_up_to(update.keys.last)))
+}
+
+test "the same updates are tried however far apart the keys are" (
+  groups: Groups,
+  batch_rows: Few,
+  max_attempts: Few,
+) {
+  sim.set_max_delay(0ms)
+  Rows.time_per_row = 300ms
+  settings = Settings { ..usual, workers: 1, batch_rows: batch_rows * 4, max_attempts }
+  side_by_side = groups.map(group => Group { ..group, gap: 1 })
+  expect rows_tried(groups, settings) == rows_tried(side_by_side, settings)
+}
+
+test "a slow range is split as evenly as its rows allow" (groups: Groups, workers: Few) {
+  sim.set_max_delay(0ms)
+  Rows.time_per_row = 300ms  // Three rows fit in the timeout, and four don't.
+  fill_table(groups.map(group => Group { ..group, is_locked: false }))
+  expect backfill(none, Settings { ..usual, workers, batch_rows: 100 }).checkpoint == :complete
+
+  tried = Rows.updates.map(update => update.keys)
+  for at, slow in tried {
+    rows = Rows.keys_in(slow)
+    if rows.size <= 3 { continue }
+
+    low = tried[at + 1..].first_where(keys => keys.first == slow.first) else panic("it's split")
+    expect tried[at + 1..].has(Range { first: low.last + 1, last: slow.last })
+    expect unevenness(rows, low.last) == rows.map(end => unevenness(rows, end)).min()
+  }
+}
+
+// How many more of these rows one side of a cut after `end` has than the other.
+fn unevenness(rows: [Int], end: Int) -> Int {
+  (rows.count(key => key <= end) - rows.count(key => key > end)).abs()
+}
