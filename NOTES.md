@@ -13,15 +13,13 @@
 - **Should a replica have to prove that it follows this primary?** It doesn't. A standby of another
   cluster whose log is further along always counts as having no lag. Comparing the clusters' ids would
   catch that mistake in REPLICAS_URL, but needs a function that a server may not allow.
-- **Should a range be split at its middle row?** It's split at its middle key. So a slow batch that spans
-  a huge gap in the keys can time out some 60 times in a row, which is ten minutes by default. Finding
-  the middle row would take another query for each split.
 - **Should time while the machine sleeps count in the age of a replica's answer?** It doesn't, so work can
   start for a few seconds on an old answer. The wall clock would count it, but can also jump.
 
 ## Rules that must always hold
 1. The checkpoint never passes a range that isn't finished, however many later ranges are.
-2. The pieces of a split cover exactly the keys of the range that was split.
+2. The pieces of a split cover exactly the keys of the range that was split, including those with no
+   row, whatever the database answers and however the rows change meanwhile.
 3. No new work starts while any replica lags too far behind, and a replica that won't report its lag
    counts as lagging.
 4. A range is only finished once the database has confirmed that its update is on disk.
@@ -37,8 +35,13 @@
   `--lag-timeout` after a replica's last good answer. Updates that have started are left to end.
 - An answer's lateness is judged when it's read. So one that arrives while the run is suspended, as
   by Ctrl-Z, counts as no answer if the run is resumed more than `--lag-timeout` after the question.
-- Retries and the halves of a split count as new work, and the lowest keys go first. No more of the
-  table is divided up while as many ranges are open as there are workers.
+- Retries, looking for the place to split and the halves of a split all count as new work. Splits go
+  first, and then the lowest keys. No more of the table is divided up while as many ranges are open as
+  there are workers.
+- A split counts all of a range's rows, whether or not they match `--where`. Looking for its place has
+  `--timeout` and `--attempts` tries of its own, and is retried even if the database refuses it.
+- A range that can't be split is looked at again after each timeout, since its rows may have changed.
+  The checkpoint stays on its first key, which may be below the key that the run names.
 - The server's own statement and lock timeouts split a range too. A deadlock or a refused connection
   doesn't, but a database that goes silent can't be told from a slow one.
 - The checkpoint is saved every second if it has moved, and at the end. A failed save ends the run.

@@ -26,17 +26,21 @@ the `--state` folder, so give each job its own. A row may be updated more than o
 | `--key COLUMN` | `id` | An indexed integer column with no nulls, which `--set` doesn't change |
 | `--workers N` | 4 | How many ranges to update at once, up to 1,000 |
 | `--batch N` | 1000 | How many rows go in a range, however far apart their keys are |
-| `--timeout TIME` | 10s | A range that takes longer is split in half, and both halves are tried |
-| `--attempts N` | 10 | How often to try a single key that times out, or a range during an outage |
+| `--timeout TIME` | 10s | A range that takes longer is split at its middle row, and both halves are tried |
+| `--attempts N` | 10 | How often to try a single key that times out, a split that fails, or a range during an outage |
 | `--max-lag TIME` | 5s | No new work starts while a replica is further behind |
 | `--lag-interval TIME` | 1s | How often each replica is asked |
 | `--lag-timeout TIME` | 2s | A replica that takes longer to answer counts as lagging |
 
 Each option can be given once. To fill in several columns, write `--set 'a = 1, b = 2'`.
 
+Each half of a split has half of the range's rows, give or take one, however far apart their keys
+are. Rows that share a key stay together, so the halves may then be uneven. A range whose rows all
+have one key, or that has no rows, is retried as a single key is.
+
 Retries wait 1s, 2s, 4s and so on, up to a minute, while the other workers carry on. When a key or a
-range has used up its attempts, or the database refuses a statement, the run winds down, saves its
-place and names those keys.
+range has used up its attempts, or the database refuses to measure or update a batch, the run winds
+down, saves its place and names those keys, or the one key that their rows have.
 
 It exits with 0 only when the backfill is complete. It exits with 1 if it failed, with 2 for a mistake
 in its options, settings or state folder, and by the signal if it was stopped. Progress goes to
@@ -44,8 +48,11 @@ standard error.
 
 ## What's proved
 **The checkpoint never passes a key that isn't finished.**
-- The halves of a split cover exactly the original keys, with no overlap. When the schedule is told
-  that an update of several keys timed out, it always splits them. It never drops an unfinished key.
+- The halves of a split cover exactly the original keys, with no overlap, whatever the database says
+  of their rows. The schedule never drops an unfinished key.
+- When an update of several keys times out, the schedule queues a search for their middle row. If that
+  finds rows of several keys, it cuts beside the middle key, which joins the side with fewer rows.
+  Finding that row and counting the others is only tested.
 - The checkpoint is the lowest key that isn't finished. A range is only finished when the update of
   exactly that range is confirmed, and it's only confirmed once its transaction has committed.
 - A run takes all the keys from the loaded checkpoint on, within the bounds that the table reports,
@@ -81,9 +88,9 @@ standard error.
 - They don't rule out a panic, or say that a run ever ends.
 
 ## What's only tested
-- All the SQL: finding the keys, updating a range, measuring lag and telling errors apart. It's tested
-  on a real Postgres, but the standby there is played by stand-in functions. It hasn't been tried on
-  a real streaming replica.
+- All the SQL: finding the keys and the middle row, updating a range, measuring lag and telling errors
+  apart. It's tested on a real Postgres, but the standby there is played by stand-in functions. It
+  hasn't been tried on a real streaming replica.
 - That a commit waits for the database's disk, and that an update runs in the database's time zone.
 - The connections: that each goes to the right server, that every worker has one, and that the
   database library doesn't retry an update by itself.
@@ -91,13 +98,14 @@ standard error.
 - That a job's identity includes its host, port and database, and that two tables of the same name
   are told apart.
 - That a repeated option is refused, and so is `--no-replicas` if REPLICAS_URL is set.
+- That the gaps between keys don't change which rows are tried together, or how often.
 - That replicas are asked on time, that a run ends, and how retries are paced.
 - That a restart finishes the job after a kill, a power cut, a failing disk or a lost call.
 
 ## What's checked as it runs
 At the start of each run it checks that the key is an integer with no nulls, that row-level security
-hides no rows, and that no other run is using the state folder. It also checks that each batch
-ends within the keys that the database was asked about.
+hides no rows, and that no other run is using the state folder. It also checks that each batch's
+end and each middle row is within the keys that the database was asked about.
 
 The check of row-level security is only for the table that's named. Given a view, the run updates the
 rows that the view shows.

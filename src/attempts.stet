@@ -1,19 +1,31 @@
 // One try at a range of keys, and what has to be tried next when it has ended.
 import backoff
-import ./ranges { Range }
+import ./ranges { Middle, Range }
 
 const first_retry_delay = 1s
 const longest_retry_delay = 60s
 
 // Keys may be far apart, so ranges aren't of a fixed width. To measure is to ask the database where
 // the next batch of rows ends, within the keys that haven't been divided up yet.
-pub type Action = measure | update
+// To split is to ask it for the middle row of a range whose update timed out.
+pub type Action = measure | update | split
 
 pub data Attempt {
   action: Action,
   keys: Range,
-  failures: Size = 0,  // of the earlier attempts at these same keys
+  failures: Size = 0,        // of the earlier attempts to measure or update these same keys
+  split_failures: Size = 0,  // since their update last timed out
+  only_key: Int? = none,     // the key that all of their rows had, when a split was last tried
   not_before: MonotonicTime = MonotonicTime.distant_past(),
+}
+
+pub fn Attempt.is_used_up(self, max_attempts: Int) -> Bool {
+  @failures >= max_attempts or @split_failures >= max_attempts
+}
+
+// Where the operator should look, if the run gives up on this.
+pub fn Attempt.keys_to_blame(self) -> Range {
+  if @only_key is some(key) { Range { first: key, last: key } } else { @keys }
 }
 
 // After `timed_out` or `unavailable`, an update may or may not have been made. `rejected` means
@@ -30,10 +42,28 @@ pub Problem is Shown {
   }
 }
 
-pub type Outcome = measured(batch_end: Int) | updated(rows: Size) | failed(Problem)
+pub type Outcome =
+  | measured(batch_end: Int)
+  | updated(rows: Size)
+  | found_middle(Middle?)  // none if the range has no rows
+  | failed(Problem)
 
 pub spec fn covers(attempts: [Attempt], key: Int) -> Bool {
   attempts.any(attempt => attempt.keys.has(key))
+}
+
+fn retry_time(failures: Size, now: MonotonicTime) -> MonotonicTime {
+  now + backoff.delay_after(failures, first_retry_delay, longest_retry_delay)
+}
+
+fn Attempt.retry(self, now: MonotonicTime) -> Attempt {
+  if @action is :split {
+    split_failures = @split_failures + 1
+    Attempt { ..self, split_failures, not_before: retry_time(split_failures, now) }
+  } else {
+    failures = @failures + 1
+    Attempt { ..self, failures, not_before: retry_time(failures, now) }
+  }
 }
 
 // Returns the attempts that take this one's place.
@@ -45,9 +75,14 @@ pub fn Attempt.follow_ups(self, outcome: Outcome, now: MonotonicTime) -> List<At
     covers(result, key) == (@keys.has(key) and outcome is not :updated(_))
   }
 
-  // An update that timed out is always split, unless it's down to one key.
+  // An update of several keys that timed out is always followed by a look at its rows, and then by
+  // an update of each half, if they can be split.
   claim if @action is :update and outcome is :failed(:timed_out) and @keys.first < @keys.last {
-    result.size == 2 and @keys.halves() == (result[0].keys, result[1].keys)
+    result.size == 1 and result[0].action is :split and result[0].keys == @keys
+  }
+
+  claim if outcome is :found_middle(some(middle)) and @keys.halves(middle) is some((low, high)) {
+    result == [Attempt { action: :update, keys: low }, Attempt { action: :update, keys: high }]
   }
 
   match outcome {
@@ -57,14 +92,19 @@ pub fn Attempt.follow_ups(self, outcome: Outcome, now: MonotonicTime) -> List<At
       update = Attempt { action: :update, keys: batch }
       if rest is some(keys) { [update, Attempt { action: :measure, keys }] } else { [update] }
     }
-    :failed(:timed_out) if @action is :update and @keys.halves() is some((low, high)) => [
+    :failed(:timed_out) if @action is :update and @keys.first < @keys.last => [
+      Attempt { ..self, action: :split },
+    ]
+    :found_middle(some(middle)) if @keys.halves(middle) is some((low, high)) => [
       Attempt { action: :update, keys: low },
       Attempt { action: :update, keys: high },
     ]
-    :failed(_) => {
-      failures = @failures + 1
-      delay = backoff.delay_after(failures, first_retry_delay, longest_retry_delay)
-      [Attempt { ..self, failures, not_before: now + delay }]
+
+    // It can't be split, so the timeout that led here counts against it, as a single key's does.
+    :found_middle(middle) => {
+      whole = Attempt { action: :update, keys: @keys, failures: @failures, only_key: middle?.key }
+      [whole.retry(now)]
     }
+    :failed(_) => [@retry(now)]
   }
 }

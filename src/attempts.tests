@@ -12,9 +12,33 @@ test "measuring gives a batch to update, and the rest to measure" {
   expect measure(1, 99).follow_ups(:measured(99), now) == [update(1, 99)]
 }
 
+// What follows a timeout, once the range's middle row has been looked for.
+fn Attempt.after_timeout(self, middle: Middle?, now: MonotonicTime) -> List<Attempt> {
+  next = @follow_ups(:failed(:timed_out), now)
+  expect next == [Attempt { ..self, action: :split }]
+  next[0].follow_ups(:found_middle(middle), now)
+}
+
 test "the halves of a range that timed out are due at once, with no failures against them" {
-  retried = Attempt { ..update(1, 10), failures: 3 }
-  expect retried.follow_ups(:failed(:timed_out), Clock.monotonic()) == [update(1, 5), update(6, 10)]
+  retried = Attempt { ..update(1, 10), failures: 3, only_key: 9 }
+  expect retried.after_timeout(Middle { key: 5, rows_below: 4, rows_above: 5 }, Clock.monotonic())
+    == [update(1, 5), update(6, 10)]
+}
+
+test "a range with rows of one key, or with none, keeps its keys and waits as a single key does" {
+  now = Clock.monotonic()
+  middle = each<Middle?>(none, Middle { key: 7, rows_below: 0, rows_above: 0 })
+  expect Attempt { ..update(1, 10), failures: 2, only_key: 9 }.after_timeout(middle, now)
+    == [Attempt { ..update(1, 10), failures: 3, only_key: middle?.key, not_before: now + 4s }]
+}
+
+test "a split that fails is retried, and doesn't use up the update's attempts" {
+  now = Clock.monotonic()
+  split = Attempt { ..update(1, 10), action: :split, failures: 2 }
+  next = split.follow_ups(:failed(each(Problem.timed_out, :unavailable("down"))), now)
+  expect next == [Attempt { ..split, split_failures: 1, not_before: now + 1s }]
+  expect next[0].follow_ups(:found_middle(none), now)
+    == [Attempt { ..update(1, 10), failures: 3, not_before: now + 4s }]
 }
 
 test "an outage doesn't split a range, and nor does a measurement that timed out" {

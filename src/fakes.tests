@@ -4,7 +4,7 @@ import tasks
 import ./checkpoints { Checkpoints }
 import ./database { Replicas, Table }
 import ./progress { Checkpoint }
-import ./ranges { Range }
+import ./ranges { Middle, Range }
 
 pub data Update { keys: Range, started_at: MonotonicTime }
 
@@ -62,6 +62,17 @@ pub FakeTable is Table {
   fn batch_end(self, keys: Range, rows: Int) -> Table.batch_end {
     if sim.should_fail("measure") { return :failed(:unavailable("down")) }
     :found(Rows.keys_in(keys).get(rows - 1) else keys.last)
+  }
+
+  fn middle_row(self, keys: Range) -> Table.middle_row {
+    if sim.should_fail("split") { return :failed(:unavailable("down")) }
+    rows = Rows.keys_in(keys)
+    key = rows.get((rows.size - 1) / 2) else return :found(none)
+    :found(Middle {
+      key,
+      rows_below: rows.count(row => row < key),
+      rows_above: rows.count(row => row > key),
+    })
   }
 
   fn update(self, keys: Range) -> Table.update {

@@ -7,7 +7,7 @@ import server/db
 import ./attempts { Problem }
 import ./database { Replicas, Table }
 import ./job { Job, TableId }
-import ./ranges { Range }
+import ./ranges { Middle, Range }
 
 // The database library doesn't pass on the server's own words, which may hold a row's data.
 table meaning_of(sqlstate: Str) -> Str? {
@@ -58,6 +58,7 @@ pub fn PostgresTable.new(database: db.Database, job: Job) -> PostgresTable {
 
 data Survey is sql.Row { key_type: Text, has_null_key: Bool, hides_rows: Bool }
 data Bounds is sql.Row { first: Int?, last: Int? }
+data MiddleRow is sql.Row { key: Int, rows_below: Size, rows_above: Size }
 
 // Returns why ranges of whole numbers would miss some of the table's rows, if they would.
 fn Survey.objection(self) -> Text? {
@@ -144,6 +145,27 @@ pub PostgresTable is Table {
     }
 
     :found(end else keys.last)
+  }
+
+  // This leaves out the condition too. It's one statement, so that its counts agree with each
+  // other.
+  fn middle_row(self, keys: Range) -> Table.middle_row {
+    in_range: Sql = """
+      select {@key} as key from {@table} where {@key} between {keys.first} and {keys.last}
+      """
+    row = @read_one<MiddleRow>("""
+      select middle.key,
+        (select count(*) from ({in_range}) other where other.key < middle.key) as rows_below,
+        (select count(*) from ({in_range}) other where other.key > middle.key) as rows_above
+      from (
+        {in_range} order by 1 offset (select (count(*) - 1) / 2 from ({in_range}) counted) limit 1
+      ) middle
+      """) catch e {
+      return :failed(problem_of(e))
+    }
+
+    MiddleRow { key, rows_below, rows_above } = row else return :found(none)
+    :found(Middle { key, rows_below, rows_above })
   }
 
   fn update(self, keys: Range) -> Table.update {

@@ -60,6 +60,26 @@ test "a batch ends at its last row, or at the end of the keys" {
   expect on_table(orders, table => table.batch_end(keys(2, 99), 4)) == :found(99)
 }
 
+test "the middle row is found among the range's own rows, whether or not they match the condition" {
+  on_table(Job { ..orders, condition: "price = 2" }, table => {
+    expect table.middle_row(keys(Int.min_value(), Int.max_value()))
+      == :found(Middle { key: 3, rows_below: 2, rows_above: 2 })
+    expect table.middle_row(keys(2, Int.max_value()))
+      == :found(Middle { key: 3, rows_below: 1, rows_above: 2 })
+    expect table.middle_row(keys(4, 99)) == :found(Middle { key: 50, rows_below: 0, rows_above: 0 })
+    expect table.middle_row(keys(4, 49)) == :found(none)
+  })
+}
+
+test "rows that share the middle key are on neither side of it, whatever the table's names are" {
+  execute("create table middle (other smallint, key int default 0)")
+  execute("insert into middle (other) values (9), (5), (1), (5), (5), (9), (5)")
+  expect on_table(
+    Job { ..orders, table: "middle", key: "other" },
+    table => table.middle_row(keys(0, 1 << 40)),
+  ) == :found(Middle { key: 5, rows_below: 1, rows_above: 2 })
+}
+
 test "an update includes both ends of its range, and nothing else" {
   expect on_table(orders, table => table.update(keys(2, 50))) == :updated(3)
   expect cents() == [none, 200, 300, 400, none]

@@ -24,26 +24,43 @@ pub fn Range.cut_after(self, end: Int) -> (Range, Range?) {
   )
 }
 
-// Returns none for a single key, which can't be split.
-pub fn Range.halves(self) -> (Range, Range)? {
-  claim never panics
-  claim (result is none) == (@first == @last)
+// The key of a range's middle row, and how many of its rows have a lower key and a higher one.
+pub data Middle { key: Int, rows_below: Size, rows_above: Size }
 
-  // Each key of the range is in exactly one half, and the halves have no other keys.
+// Splits the keys beside the middle row. Returns none if all of the rows have its key.
+pub fn Range.halves(self, middle: Middle) -> (Range, Range)? {
+  claim never panics
+
+  // Whatever `middle` says, each key of the range is in exactly one half, and they have no others.
   claim if result is some((low, high)) {
     every key: Int {
       @has(key) == (low.has(key) or high.has(key)) and not (low.has(key) and high.has(key))
     }
   }
 
-  // They differ by one key at most, so splitting soon gets down to a single key.
+  // The middle key's rows join the smaller side, and the other side isn't left without a row.
   claim if result is some((low, high)) {
-    0 <= (low.last - low.first) - (high.last - high.first) <= 1
+    (low.last == middle.key and middle.rows_below <= middle.rows_above and middle.rows_above > 0)
+      or (high.first == middle.key and middle.rows_below > middle.rows_above)
   }
 
-  if @first == @last { return none }
-  middle = @first + Int((i128(@last) - @first) / 2)
-  (Range { first: @first, last: middle }, Range { first: middle + 1, last: @last })
+  // Rows of several keys are always split, if the range could really hold them.
+  claim if @has(middle.key)
+      and (middle.rows_below == 0 or @first < middle.key)
+      and (middle.rows_above == 0 or middle.key < @last) {
+    (result is none) == (middle.rows_below == 0 and middle.rows_above == 0)
+  }
+
+  if middle.rows_below == 0 and middle.rows_above == 0 { return none }
+  end = if middle.rows_below <= middle.rows_above {
+    middle.key
+  } else {
+    try middle.key.checked_sub(1)
+  }
+
+  if not @has(end) { return none }
+  (low, high) = @cut_after(end)
+  (low, try high)
 }
 
 // Returns what's left of this range when the keys of `removed` are taken out.

@@ -62,7 +62,7 @@ fn perform(attempt: Attempt, settings: Settings) -> Outcome {
   claim if result is :updated(_) { Table.update(attempt.keys) returned :updated(_) }
 
   // It sends one statement, at once. A retry or a delay here wouldn't know about lag or a stop.
-  claim Table.update.calls.size + Table.batch_end.calls.size <= 1
+  claim Table.update.calls.size + Table.batch_end.calls.size + Table.middle_row.calls.size <= 1
   claim before Table.update(keys) { keys == attempt.keys }
   claim never uses tasks except [tasks.limit_waits, Table]
 
@@ -72,6 +72,13 @@ fn perform(attempt: Attempt, settings: Settings) -> Outcome {
       :failed(problem) => :failed(problem)
       :timed_out | :canceled => :failed(:timed_out)
       :malformed => :failed(:unavailable("its answer made no sense"))
+    }
+    :split => match Table.middle_row(attempt.keys) {
+      :found(none) => :found_middle(none)
+      :found(some(middle)) if attempt.keys.has(middle.key) => :found_middle(middle)
+      :failed(problem) => :failed(problem)
+      :timed_out | :canceled => :failed(:timed_out)
+      :found(_) | :malformed => :failed(:unavailable("its answer made no sense"))
     }
     :update => match Table.update(attempt.keys) {
       :updated(rows) => :updated(rows)

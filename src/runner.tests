@@ -1,4 +1,5 @@
 import sim
+import ./ranges { Middle }
 import ./fakes {
   FakeCheckpoints, FakeReplicas, FakeTable, Health, ReplicaHealth, ReplicaStates, Rows, TableState,
 }
@@ -63,6 +64,64 @@ test "a key that keeps timing out is the only one left, and the checkpoint stays
   expect run(all_keys, usual)
     == Status { checkpoint: :resume_at(37), rows_updated: 99, stop: :gave_up(stuck, :timed_out) }
   expect Rows.updates.count(update => update.keys == stuck) == 4
+}
+
+test "a range whose rows have one key gets that key's attempts, and the run names the key" {
+  Rows.keys = [10, 10, 500, 500]
+  Rows.locked.add(500)
+  stuck = Range { first: 500, last: 500 }
+  expect backfill(none, usual)
+    == Status { checkpoint: :resume_at(11), rows_updated: 2, stop: :gave_up(stuck, :timed_out) }
+  expect Rows.updates.count(update => update.keys == Range { first: 11, last: 500 }) == 4
+}
+
+test "a range with no rows isn't split, and isn't skipped" {
+  Rows.keys = []
+  for _ in 0..4 { Table.update.answer_next(:timed_out) }
+  expect run(all_keys, usual)
+    == Status { checkpoint: :resume_at(1), rows_updated: 0, stop: :gave_up(all_keys, :timed_out) }
+  expect Table.update.calls.map(call => call.args.keys) == List.filled(4, all_keys)
+}
+
+test "a range that couldn't be split is split after all, once it has rows of other keys" {
+  Rows.keys = [50]
+  Rows.locked.add(50)
+  (status, _) = tasks.all(
+    () => run(all_keys, usual),
+    () => {
+      sim.sleep(1.5s)
+      Rows.keys = [20, 50, 80]
+    },
+  )
+
+  expect status.checkpoint == :resume_at(21) and Rows.filled == Set.of([20, 80])
+}
+
+test "a split that fails in any way is tried as often as --attempts allows" {
+  no_sense = Problem.unavailable("its answer made no sense")
+  (answer, problem) = each<(Table.middle_row, Problem)>(
+    (:timed_out, :timed_out),
+    (:failed(:unavailable("down")), :unavailable("down")),
+    (:failed(:rejected("no")), :rejected("no")),
+    (:malformed, no_sense),
+    (:found(Middle { key: 11, rows_below: 1, rows_above: 1 }), no_sense),
+  )
+  failures = each(3, 4)
+  Table.update.answer_next(:timed_out)
+  for _ in 0..failures { Table.middle_row.answer_next(answer) }
+
+  status = run(all_keys, Settings { ..usual, workers: 1 })
+  expect Table.middle_row.calls.size == 4
+  expect status
+    == if failures < 4 {
+      Status { checkpoint: :complete, rows_updated: 100, stop: none }
+    } else {
+      Status {
+        checkpoint: :resume_at(1),
+        rows_updated: 0,
+        stop: :gave_up(Range { first: 1, last: 10 }, problem),
+      }
+    }
 }
 
 test "a run outlasts a short outage" {
@@ -264,6 +323,7 @@ test "an update that times out during a stop is left for the restart" {
   Rows.locked.add(15)
   status = tasks.cancel_when(() => run(all_keys, usual), () => sim.sleep(900ms))
   expect status == Status { checkpoint: :resume_at(11), rows_updated: 90, stop: :asked }
+  expect Table.middle_row never called
 }
 
 test "a run that can't save its place ends, and says so" {

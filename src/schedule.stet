@@ -67,7 +67,7 @@ pub fn Schedule.new(
 // fail quickly, the whole table would be divided up and held in memory.
 fn Schedule.is_ready(self, attempt: Attempt, now: MonotonicTime) -> Bool {
   attempt.not_before <= now
-    and (attempt.action is :update or @waiting.size + @running.size <= @workers)
+    and (attempt.action is not :measure or @waiting.size + @running.size <= @workers)
 }
 
 fn Schedule.time_to_next_retry(self, now: MonotonicTime) -> Duration {
@@ -80,10 +80,10 @@ pub fn Schedule.next_step(edit self, now: MonotonicTime) -> Step {
   claim if result is :start(_) { @throttle.allows_work(now) and @stop is none }
   claim identical(self, Schedule { ..old self, waiting: @waiting, running: @running })
 
-  // Otherwise an update that's due isn't kept waiting.
+  // Otherwise an update or a split that's due isn't kept waiting.
   claim if @throttle.allows_work(now) and @stop is none {
     every attempt in old @waiting {
-      if attempt.action is :update and attempt.not_before <= now { result is :start(_) }
+      if attempt.action is not :measure and attempt.not_before <= now { result is :start(_) }
     }
   }
 
@@ -118,16 +118,26 @@ pub fn Schedule.record_outcome(edit self, attempt: Attempt, outcome: Outcome, no
   follow_ups = attempt.follow_ups(outcome, now)
   _ = @running.remove(at)
   @waiting.extend(follow_ups)
-  @waiting.sort_by(next => next.keys.first)  // The lowest keys hold the checkpoint back the most.
+
+  // Until a split has been tried, it isn't known whether a timeout has used up a range's attempts.
+  // Of the rest, the lowest keys hold the checkpoint back the most.
+  @waiting.sort_by(next => (next.action is not :split, next.keys.first))
+
+  used_up = follow_ups.first_where(next => next.is_used_up(@max_attempts))
   match outcome {
     :measured(_) => {}
     :updated(rows) => {
       @progress.finish(attempt.keys)
       @rows_updated += rows
     }
-    :failed(problem) => if problem is :rejected(_)
-        or follow_ups.any(next => next.failures >= @max_attempts) {
-      @wind_down(:gave_up(attempt.keys, problem))
+    :found_middle(_) => if used_up is some(next) {
+      @wind_down(:gave_up(next.keys_to_blame(), :timed_out))
+    }
+
+    // A split gets all of its attempts, however it fails.
+    :failed(problem) => if used_up is not none
+        or (problem is :rejected(_) and attempt.action is not :split) {
+      @wind_down(:gave_up(attempt.keys_to_blame(), problem))
     }
   }
 }

@@ -1,4 +1,5 @@
 import ./attempts { Action }
+import ./ranges { Middle }
 
 fn keys(first: Int, last: Int) -> Range { Range { first, last } }
 
@@ -19,6 +20,12 @@ fn Schedule.start_batch(edit self, batch: Range, now: MonotonicTime) -> Attempt 
   @start(:update, batch, now)
 }
 
+// Starts the split of keys 1 to 10, and finds a row for each.
+fn Schedule.split_first_batch(edit self, now: MonotonicTime) {
+  middle = Middle { key: 5, rows_below: 4, rows_above: 5 }
+  @record_outcome(@start(:split, keys(1, 10), now), :found_middle(middle), now)
+}
+
 test "ranges may end in any order, and workers leave when all have" {
   now = Clock.monotonic()
   var schedule = new_schedule(workers: 3)
@@ -37,18 +44,24 @@ test "the halves of a split come before new ranges, lowest first" {
   now = Clock.monotonic()
   var schedule = new_schedule(workers: 4)
   schedule.record_outcome(schedule.start_batch(keys(1, 10), now), :failed(:timed_out), now)
+  schedule.split_first_batch(now)
   _ = schedule.start(:update, keys(1, 5), now)
   _ = schedule.start(:update, keys(6, 10), now)
   _ = schedule.start(:measure, keys(11, 100), now)
 }
 
-test "even a retry waits for a lagging replica" {
+test "even a split and its halves wait for a lagging replica" {
   now = Clock.monotonic()
   var schedule = new_schedule(workers: 2, replica_count: 1)
   expect not schedule.record_lag(0, 1s, now)
   attempt = schedule.start_batch(keys(1, 10), now)
   expect schedule.record_lag(0, 6s, now)
   schedule.record_outcome(attempt, :failed(:timed_out), now)
+  expect schedule.next_step(now) == :wait(forever)
+
+  expect not schedule.record_lag(0, 1s, now)
+  schedule.split_first_batch(now)
+  expect schedule.record_lag(0, 6s, now)
   expect schedule.next_step(now) == :wait(forever)
 
   expect not schedule.record_lag(0, 1s, now)
