@@ -253,6 +253,46 @@ test "a run waits for a replica that's down or silent" with scenarios {
   })
 }
 
+// The replica's cluster id is whatever this PL/pgSQL returns.
+fn set_replica_id(body: Str) {
+  execute(sql.any_sql("""
+    create or replace function standby.pg_control_system(out system_identifier bigint)
+    language plpgsql as 'begin {body}; end'
+    """))
+}
+
+const own_id =
+  "select own.system_identifier into system_identifier from pg_catalog.pg_control_system() own"
+
+const other_id = "system_identifier = 7"
+const denied = "raise insufficient_privilege"
+
+const stranger_notice = "pausing: replica 127.0.0.1:5433 belongs to another cluster\n"
+
+test "a run waits while a replica with no lag belongs to another cluster" with scenarios {
+  with_replica(() => {
+    set_replica_id(other_id)
+    process = start_command(command)
+    wait(1m)
+    expect rows_left() == 6
+    expect process.stderr() == "updating keys 10 to 60\n{stranger_notice}"
+
+    set_replica_id(own_id)
+    expect process.wait_for_exit(1m) == 0
+    expect rows_left() == 0
+  })
+}
+
+test "a replica that denies its cluster id gets one warning, and the run completes" with scenarios {
+  with_replica(() => {
+    set_replica_id(denied)
+    set_peer("sql", :slow(200ms))  // The run lasts for several questions.
+    result = run_command(command)
+    expect result.exit_code == 0 and rows_left() == 0
+    expect result.stderr.count("warning: replica 127.0.0.1:5433 couldn't be checked") == 1
+  })
+}
+
 test "a signal saves the place and ends the run, and the same command finishes the job"
     with scenarios {
   with_database(() => {
