@@ -10,9 +10,6 @@
   ranges: `id = id + 3` updated one row seven times, and exited with 0. A check would cost each update.
 - **Should a view be refused?** It's accepted, and rows that row-level security hides beneath it are
   left out with no warning. Refusing views would also stop jobs that are meant for a view's rows.
-- **Should a replica have to prove that it follows this primary?** It doesn't. A standby of another
-  cluster whose log is further along always counts as having no lag. Comparing the clusters' ids would
-  catch that mistake in REPLICAS_URL, but needs a function that a server may not allow.
 - **Should time while the machine sleeps count in the age of a replica's answer?** It doesn't, so work can
   start for a few seconds on an old answer. The wall clock would count it, but can also jump.
 
@@ -21,7 +18,7 @@
 2. The pieces of a split cover exactly the keys of the range that was split, including those with no
    row, whatever the database answers and however the rows change meanwhile.
 3. No new work starts while any replica lags too far behind, and a replica that won't report its lag
-   counts as lagging.
+   counts as lagging. So does one that's known to belong to another cluster.
 4. A range is only finished once the database has confirmed that its update is on disk.
 5. When told to stop, the run starts nothing new, lets what's running end, and saves its place.
 6. However a run ends, restarting it skips no row, and it only reports success once every row is done.
@@ -31,6 +28,8 @@
   of the last commit that it replayed. A lag of exactly `--max-lag` is allowed.
 - A server that isn't a standby has no known lag, and nor has any replica while the primary is down.
   A pause for lag has no time limit, and uses up no attempts.
+- Only a replica's latest answer counts. So one that belonged to another cluster, and whose id then
+  can't be checked for lack of permission, is measured like any other that can't be checked.
 - Lag is noticed at the next question, so work can start for up to `--lag-interval` plus
   `--lag-timeout` after a replica's last good answer. Updates that have started are left to end.
 - An answer's lateness is judged when it's read. So one that arrives while the run is suspended, as

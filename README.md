@@ -17,6 +17,11 @@ To install it elsewhere, copy the whole of out/.
 If there are no replicas, leave out REPLICAS_URL and pass `--no-replicas`. Replicas have to be
 physical standbys. Another machine is reached by TLS unless its URL has `sslmode=disable`.
 
+A replica whose cluster id differs from the primary's counts as lagging. The ids are compared at each
+question. If either server doesn't let this user call `pg_control_system()`, the lag is measured
+without that check, and there's one warning for that replica. A copy of the cluster, such as a
+restored backup, has the same id, and can't be told from it.
+
 Stop it with Ctrl-C, SIGTERM or SIGHUP, and run the same command to resume. The checkpoint is kept in
 the `--state` folder, so give each job its own. A row may be updated more than once.
 
@@ -71,6 +76,8 @@ standard error.
 - Each replica has a watcher, which asks that replica and records each answer and each silence
   before it waits or asks again. A question that fails is a silence, and so is an answer that's read
   later than `--lag-timeout`.
+- Two cluster ids that differ give the answer "another cluster", which is recorded as a silence.
+  Reading the ids, and telling a denial from another failure, is only tested.
 - A worker makes at most one call on the table for each time that the schedule allows it, without
   waiting first. It reports each outcome, and only leaves when the schedule sends it away.
 

@@ -19,5 +19,7 @@ pub port Table {
 }
 
 pub port Replicas {
-  lag(replica: Size) within forever -> behind(Duration) | unknown
+  // `unchecked` has the lag, if it's known, of a replica whose cluster this user may not check.
+  lag(replica: Size) within forever
+    -> behind(Duration) | unchecked(Duration?) | other_cluster | unknown
 }

@@ -89,7 +89,7 @@ pub FakeTable is Table {
   }
 }
 
-pub type Health = behind(Duration) | refuses | hangs
+pub type Health = behind(Duration) | unchecked(Duration?) | stranger | refuses | hangs
 
 pub port ReplicaHealth {
   of(replica: Size) -> Health
@@ -108,6 +108,8 @@ pub FakeReplicas is Replicas {
     if sim.should_fail("lag") { return :unknown }
     match ReplicaHealth.of(replica) {
       :behind(lag) => :behind(lag)
+      :unchecked(lag) => :unchecked(lag)
+      :stranger => :other_cluster
       :refuses => :unknown
       :hangs => {
         _ = tasks.sleep(forever)

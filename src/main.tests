@@ -280,7 +280,8 @@ test "a run waits while a replica with no lag belongs to another cluster" with s
     process = start_command(command)
     wait(1m)
     expect rows_left() == 6
-    expect process.stderr() == "updating keys 10 to 60\n{stranger_notice}"
+    expect process.stderr().replace("0 rows updated, checkpoint at key 10 of 60\n", "")
+      == "updating keys 10 to 60\n{stranger_notice}"
 
     set_replica_id(:own)
     expect process.wait_for_exit(1m) == 0
@@ -290,11 +291,18 @@ test "a run waits while a replica with no lag belongs to another cluster" with s
 
 test "a replica that denies its cluster id gets one warning, and the run completes" with scenarios {
   with_replica(() => {
-    set_replica_id(:denied)
+    if each(true, false) {
+      set_replica_id(:denied)
+    } else {
+      set_replica_id(:other)
+      execute("revoke execute on function standby.pg_control_system from public, current_user")
+    }
+
     set_peer("sql", :slow(200ms))  // The run lasts for several questions.
     result = run_command(command)
     expect result.exit_code == 0 and rows_left() == 0
-    expect result.stderr.count(unchecked_warning) == 1
+    expect result.stderr
+      == "updating keys 10 to 60\n{unchecked_warning}, as this user may not read its cluster id or the primary's\n"
   })
 }
 

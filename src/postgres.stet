@@ -9,6 +9,8 @@ import ./database { Replicas, Table }
 import ./job { Job, TableId }
 import ./ranges { Middle, Range }
 
+const permission_denied = "42501"
+
 // The database library doesn't pass on the server's own words, which may hold a row's data.
 table meaning_of(sqlstate: Str) -> Str? {
   "22012" => "division by zero"
@@ -73,8 +75,12 @@ fn Survey.objection(self) -> Text? {
   }
 }
 
+fn read_one<R: sql.Row + Owned>(server: db.Database, query: Sql) -> R? {
+  with db.Db = server { db.one<R>(db.unchecked(query)) }
+}
+
 fn PostgresTable.read_one<R: sql.Row + Owned>(self, query: Sql) -> R? {
-  with db.Db = @database { db.one<R>(db.unchecked(query)) }
+  read_one<R>(@database, query)
 }
 
 pub fn PostgresTable.identify(self, timeout: Duration) -> TableId {
@@ -196,28 +202,83 @@ pub PostgresTable is Table {
 
 pub type PostgresReplicas { pub primary: read db.Database, pub replicas: [db.Database] }
 
-data Position is sql.Row { wal: Text, at: Moment }
+data Position is sql.Row { wal: Text, at: Moment, cluster_id: Int? }
+data Standing is sql.Row { lag: Duration?, cluster_id: Int? }
+
+// A log without the library's reports of a denial, which would come again with every question.
+data WithoutDenials {}
+
+WithoutDenials is Log {
+  forward line, is_enabled
+  fn record(self, record: system.LogRecord) {
+    if not "{record}".contains(permission_denied) { Log.record(record) }
+  }
+}
+
+// Reads these columns and a null `cluster_id`.
+fn read_without_id<R: sql.Row + Owned>(server: db.Database, columns: Sql) -> R? {
+  read_one<R>(server, "select {columns}, null::bigint as cluster_id")
+}
+
+// Reads these columns and the server's `cluster_id`, which is null only if this user may not read
+// it. They're in one statement, since the next one may reach another server.
+fn read_with_id<R: sql.Row + Owned>(server: db.Database, columns: Sql) -> R? {
+  // Asking first keeps an error for every question out of the server's own log.
+  if read_one<Bool>(server, "select has_function_privilege('pg_control_system()', 'execute')")
+      == false {
+    return read_without_id<R>(server, columns)
+  }
+
+  with Log = WithoutDenials {} {
+    read_one<R>(server, """
+      select {columns}, system_identifier as cluster_id
+      from pg_control_system() where system_identifier is not null
+      """)
+  } catch e {
+    if e.code != permission_denied { fail e }
+    read_without_id<R>(server, columns)
+  }
+}
+
+fn Standing.answer(self, primary_id: Int?) -> Replicas.lag {
+  // A replica is a stranger exactly when the ids differ, and it's only trusted if they're the same.
+  claim (result is :other_cluster)
+    == (primary_id is some(ours) and @cluster_id is some(theirs) and ours != theirs)
+  claim if result is :behind(lag) {
+    @lag == lag and primary_id is not none and @cluster_id == primary_id
+  }
+
+  claim if result is :unchecked(lag) { @lag == lag and (primary_id is none or @cluster_id is none) }
+
+  if primary_id is none or @cluster_id is none { return :unchecked(@lag) }
+  if @cluster_id != primary_id { return :other_cluster }
+  :behind(@lag else return :unknown)
+}
 
 // A replica can't tell by itself whether it's up to date or cut off, so it's compared with the
 // primary. If it has replayed all that the primary had written, it has no lag. Otherwise its lag is
 // the age of the last commit that it replayed. Both of those times are from the primary's clock.
-fn measure_lag(primary: db.Database, replica: db.Database) -> Duration? {
-  position = try with db.Db = primary {
-    db.one<Position>(
-      db.unchecked("select pg_current_wal_flush_lsn()::text as wal, clock_timestamp() as at")
-    )
+fn measure_lag(primary: db.Database, replica: db.Database) -> Replicas.lag {
+  position = read_with_id<Position>(
+    primary,
+    "pg_current_wal_flush_lsn()::text as wal, clock_timestamp() as at",
+  ) else return :unknown
+
+  // This is null if the server isn't a standby, as after a promotion, or can't give an age.
+  lag: Sql = """
+    (select lag from (
+      select case when pg_last_wal_replay_lsn() >= {position.wal}::text::pg_lsn then interval '0'
+        else {position.at} - pg_last_xact_replay_timestamp() end as lag
+    ) standby
+    where pg_is_in_recovery() and lag >= interval '0') as lag
+    """
+  standing = if position.cluster_id is none {
+    read_without_id<Standing>(replica, lag)
+  } else {
+    read_with_id<Standing>(replica, lag)
   }
 
-  // This has no row if the server isn't a standby, as after a promotion, or can't give an age.
-  with db.Db = replica {
-    db.one<Duration>(db.unchecked("""
-      select lag from (
-        select case when pg_last_wal_replay_lsn() >= {position.wal}::text::pg_lsn then interval '0'
-          else {position.at} - pg_last_xact_replay_timestamp() end as lag
-      ) standby
-      where pg_is_in_recovery() and lag >= interval '0'
-      """))
-  }
+  (standing else return :unknown).answer(position.cluster_id)
 }
 
 pub PostgresReplicas is Replicas {
@@ -227,9 +288,8 @@ pub PostgresReplicas is Replicas {
       identical(primary, @primary) and identical(asked, @replicas[replica])
     }
 
-    claim if result is :behind(lag) { measure_lag returned some(lag) }
+    claim if result is not :unknown { measure_lag returned result }
 
-    lag = measure_lag(@primary, @replicas[replica]) catch _ { return :unknown }
-    :behind(lag else return :unknown)
+    measure_lag(@primary, @replicas[replica]) catch _ { :unknown }
   }
 }

@@ -141,10 +141,10 @@ fn read_clock() -> MonotonicTime uses Clock {
   Clock.monotonic()
 }
 
-fn ask_lag(replica: Size, timeout: Duration) -> Duration? {
-  // Whatever goes wrong, no lag is made up for a replica that didn't report one.
-  claim if result is some(lag) {
-    last Replicas.lag(replica) returned :behind(reported) and reported == lag
+fn ask_lag(replica: Size, timeout: Duration) -> Replicas.lag {
+  // Whatever goes wrong, no answer is made up for a replica that didn't give one.
+  claim if result is not :unknown {
+    last Replicas.lag(replica) returned answer and answer == result
   }
 
   // It asks this replica once.
@@ -152,37 +152,59 @@ fn ask_lag(replica: Size, timeout: Duration) -> Duration? {
   claim before Replicas.lag(asked) { asked == replica }
   claim never uses tasks except [tasks.limit_waits, Replicas]
 
-  // A lag that it reports is passed on exactly when it's read in time.
+  // An answer is passed on exactly when it's read in time.
   claim before Replicas.lag(_) { read_clock.calls.size == 1 }
   claim before read_clock() { not read_clock called or Replicas.lag returned _ }
   claim every Replicas.lag(_) returned answer {
-    if answer is :behind(lag) {
+    if answer is not :unknown {
       read_clock.calls.size == 2
         and read_clock.calls[0].result is some(asked_at)
         and read_clock.calls[1].result is some(read_at)
-        and (result == lag) == (read_at - asked_at <= timeout)
+        and (result == answer) == (read_at - asked_at <= timeout)
     }
   }
 
   asked_at = read_clock()
-  :behind(lag) = tasks.limit_waits(timeout, () => Replicas.lag(replica)) else return none
+  answer = tasks.limit_waits(timeout, () => Replicas.lag(replica))
 
   // The deadline alone isn't enough. If the program was suspended while the answer was on its way,
   // the answer is waiting to be read, however old it has become.
-  if read_clock() - asked_at > timeout { return none }
-  lag
+  if read_clock() - asked_at > timeout { return :unknown }
+  answer
+}
+
+// Returns none if the replica has to count as lagging, whatever the limit is.
+fn lag_in(answer: Replicas.lag) -> Duration? {
+  claim if answer is :behind(lag) {
+    result == lag
+  } else if answer is :unchecked(lag) {
+    result == lag
+  } else {
+    result is none
+  }
+
+  match answer {
+    :behind(lag) => lag
+    :unchecked(lag) => lag
+    :other_cluster | :unknown | :timed_out | :canceled | :malformed => none
+  }
 }
 
 // Returns false if the task has been canceled.
 fn rest(time: Duration) -> Bool { tasks.sleep(time) is :woke }
 
 spec fn has_recorded_each_answer() -> Bool {
-  after ask_lag(replica, _) returned lag { record_lag(replica, lag) called }
+  after ask_lag(replica, _) returned answer { record_lag(replica, lag_in(answer)) called }
 }
 
 fn watch_replica(replica: Size, settings: Settings) {
   claim before Board.record_lag(about, lag, _) {
-    last ask_lag(about, _) returned answer and answer == lag
+    last ask_lag(about, _) returned answer and lag_in(answer) == lag
+  }
+
+  // A replica of another cluster is recorded as silent, which stops all new work.
+  claim before Board.record_lag(_, lag, _) {
+    if last Replicas.lag returned :other_cluster { lag is none }
   }
 
   // It asks its own replica, and speaks for no other.
@@ -203,15 +225,25 @@ fn watch_replica(replica: Size, settings: Settings) {
   }
 
   name = settings.replicas[replica]
-  var was_lagging = false
+  var was_lagging = false, was_stranger = false, has_warned = false
   loop {
-    lag = ask_lag(replica, settings.lag_timeout)
+    answer = ask_lag(replica, settings.lag_timeout)
+    lag = lag_in(answer)
     is_lagging = record_lag(replica, lag)
     board_changed.wake_all()
     if tasks.is_canceled() { return }  // A question that the run's end cut short isn't news.
 
-    if is_lagging != was_lagging {
+    if answer is :unchecked(_) and not has_warned {
+      Log.line(
+        "warning: replica {name} couldn't be checked, as this user may not read its cluster id or the primary's"
+      )
+      has_warned = true
+    }
+
+    is_stranger = answer is :other_cluster
+    if is_lagging != was_lagging or is_stranger != was_stranger {
       Log.line(match lag {
+        none if is_stranger => "pausing: replica {name} belongs to another cluster"
         none => "pausing: the lag of replica {name} is unknown"
         some(behind) if is_lagging => "pausing: replica {name} is {behind} behind"
         some(_) => "replica {name} has caught up"
@@ -219,6 +251,7 @@ fn watch_replica(replica: Size, settings: Settings) {
     }
 
     was_lagging = is_lagging
+    was_stranger = is_stranger
     if not rest(settings.lag_interval) { return }
   }
 }

@@ -152,7 +152,8 @@ test "a run needs no replicas" {
 
 test "nothing starts until every replica reports a small lag" {
   replica = each(0, 1)
-  ReplicaHealth.states[replica] = each(Health.behind(6s), :refuses, :hangs)
+  ReplicaHealth.states[replica] =
+    each(Health.behind(6s), :unchecked(6s), :unchecked(none), :stranger, :refuses, :hangs)
   (status, _) = tasks.all(
     () => run(all_keys, usual),
     () => {
@@ -169,6 +170,7 @@ test "nothing starts until every replica reports a small lag" {
 // Trouble is seen at the next question, or for a replica that hangs, when that times out.
 table Trouble | health: Health | seen_within: Duration {
   lags        | :behind(1h)    | 1s
+  moves       | :stranger      | 1s
   refuses     | :refuses       | 1s
   hangs       | :hangs         | 3s
 }
@@ -201,7 +203,7 @@ test "one bad answer stops work at once, and not only when the last good one run
     () => run(all_keys, Settings { ..usual, workers: 1, lag_timeout: 1h }),
     () => {
       sim.sleep(500ms)
-      ReplicaHealth.states[replica] = each(Health.behind(5s + 1us), :refuses)
+      ReplicaHealth.states[replica] = each(Health.behind(5s + 1us), :stranger, :refuses)
       sim.sleep(1m)
     },
   )
@@ -216,6 +218,24 @@ test "replicas are asked as often, and waited for as long, as the operator says"
   _ = tasks.cancel_when(() => run(all_keys, settings), () => sim.sleep(69s))
   expect Replicas.lag.calls.count(call => call.args.replica == 0) == 10  // every 7s
   expect Replicas.lag.calls.count(call => call.args.replica == 1) == 7   // every 10s
+}
+
+test "each replica that can't be checked gets one warning, however its answers change"
+    with Log = system.FakeLog {} {
+  ReplicaHealth.states = [:behind(1h), :behind(0s)]
+  _ = tasks.cancel_when(
+    () => run(all_keys, usual),
+    () => for health in [Health.unchecked(1h), :refuses, :stranger, :behind(1h), :unchecked(none)] {
+      ReplicaHealth.states = [health, health]
+      sim.sleep(3s)
+    },
+  )
+
+  for name in usual.replicas {
+    expect Log.lines.count(line => line.starts_with("warning: replica {name} ")) == 1
+    expect Log.lines.count(line => line == "pausing: replica {name} belongs to another cluster")
+      == 1
+  }
 }
 
 test "a pause of hours uses up no attempts, and the run goes on afterward" {
