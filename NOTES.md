@@ -22,6 +22,7 @@
 4. A range is only finished once the database has confirmed that its update is on disk.
 5. When told to stop, the run starts nothing new, lets what's running end, and saves its place.
 6. However a run ends, restarting it skips no row, and it only reports success once every row is done.
+7. A run that's refused changes no row and no checkpoint.
 
 ## Other rules
 - A replica's lag is zero if it has replayed all that the primary has written. Otherwise it's the age
@@ -58,3 +59,6 @@
 - Each update waits for the database's disk, even if `synchronous_commit` is off. It only waits for a
   standby if the database is set to. If a failover or a restore loses commits, start the job over.
 - If the database can't be reached at the start, the run fails at once, with no retries.
+- The limit on workers also applies to the default of 4, and to a job that's already complete. If the
+  user may not see other users' sessions, their parallel workers and logical replication count as
+  connections in use, so the limit may be a little lower.

@@ -29,7 +29,7 @@ the `--state` folder, so give each job its own. A row may be updated more than o
 |-|-|-|
 | `--where SQL` | every row | Update only the rows that match. This makes repeated work cheap |
 | `--key COLUMN` | `id` | An indexed integer column with no nulls, which `--set` doesn't change |
-| `--workers N` | 4 | How many ranges to update at once, up to 1,000 |
+| `--workers N` | 4 | How many ranges to update at once, up to 1,000 and to half of the primary's free connections |
 | `--batch N` | 1000 | How many rows go in a range, however far apart their keys are |
 | `--timeout TIME` | 10s | A range that takes longer is split at its middle row, and both halves are tried |
 | `--attempts N` | 10 | How often to try a single key that times out, a split that fails, or a range during an outage |
@@ -38,6 +38,11 @@ the `--state` folder, so give each job its own. A row may be updated more than o
 | `--lag-timeout TIME` | 2s | A replica that takes longer to answer counts as lagging |
 
 Each option can be given once. To fill in several columns, write `--set 'a = 1, b = 2'`.
+
+A run may have at most half as many workers as the primary has free connections, rounded down. Free
+means the server's limit, less those that are reserved and those that others are using. With more, it
+exits with 2 and says how many are allowed. This is checked only at the start, and knows nothing of a
+pooler's or a role's limit. A run may use up to three more connections than it has workers.
 
 Each half of a split has half of the range's rows, give or take one, however far apart their keys
 are. Rows that share a key stay together, so the halves may then be uneven. A range whose rows all
@@ -81,6 +86,10 @@ standard error.
 - A worker makes at most one call on the table for each time that the schedule allows it, without
   waiting first. It reports each outcome, and only leaves when the schedule sends it away.
 
+**A run with too many workers changes nothing.**
+- It only opens the state folder or updates the table if its workers are at most half of the free
+  connections that the primary reported. Counting those is only tested.
+
 ## Where the proofs stop
 - They cover the schedule and each task that uses it. That the tasks all share that one schedule, one
   call at a time, is left to Stet's runtime, so no single claim spans a whole run or a crash.
@@ -95,9 +104,10 @@ standard error.
 - They don't rule out a panic, or say that a run ever ends.
 
 ## What's only tested
-- All the SQL: finding the keys and the middle row, updating a range, measuring lag and telling errors
-  apart. It's tested on a real Postgres, but the standby there is played by stand-in functions. It
-  hasn't been tried on a real streaming replica.
+- All the SQL: finding the keys and the middle row, updating a range, measuring lag, reading cluster
+  ids, counting connections and telling errors apart. It's tested on a real Postgres, but the standby
+  and the other cluster there are played by stand-in functions, and other users' sessions by a
+  stand-in table. It hasn't been tried on a real streaming replica.
 - That a commit waits for the database's disk, and that an update runs in the database's time zone.
 - The connections: that each goes to the right server, that every worker has one, and that the
   database library doesn't retry an update by itself.

@@ -86,6 +86,20 @@ fn open_database(url: settings.Postgres, workers: Workers) -> db.Database {
   database
 }
 
+data TooManyWorkers { most: Int }
+
+// The other half of the free connections is left for the application.
+fn check_workers(workers: Workers, free_connections: Int) {
+  claim succeeds == (2 * workers <= free_connections)
+
+  most = max(free_connections, 0) / 2
+  if workers > most { fail TooManyWorkers { most } }
+}
+
+spec fn has_room_for(workers: Int) -> Bool {
+  last postgres.free_connections returned free and 2 * workers <= free
+}
+
 spec fn has_limits_of(given: runner.Settings, options: Options) -> Bool {
   given.workers == options.workers
     and given.batch_rows == options.batch
@@ -120,6 +134,10 @@ fn backfill(options: Options) -> Status {
 
   claim before PostgresTable.new(_, job) { is_job_of(job, options) }
 
+  // A run with too many workers reaches neither the state folder nor the table's rows.
+  claim before StateFolder.open(_, _, _) { has_room_for(options.workers) }
+  claim before runner.backfill(_, given) { has_room_for(given.workers) }
+
   claim if succeeds { runner.backfill returned result }
 
   addresses = read_addresses(options.no_replicas)
@@ -144,6 +162,7 @@ fn backfill(options: Options) -> Status {
     lag_timeout: options.lag_timeout,
   }
 
+  check_workers(options.workers, postgres.free_connections(primary, options.timeout))
   table = PostgresTable.new(primary, job)
   folder = StateFolder.open(options.state.path(), job, table.identify(options.timeout))
   saved = folder.load()
@@ -180,6 +199,10 @@ fn run(options: Options) -> u8 {
       error.Error(e) => report(2, e.operator_message())
       io.Error(e) => report(2, "{e}")
       Unusable(why) => report(2, "can't use the state in {options.state.text()}: {why}")
+      TooManyWorkers(e) => report(
+        2,
+        "--workers can be at most {e.most} now, which is half of the primary's free connections",
+      )
       Problem(_) if tasks.is_canceled() => report(1, "stopped before any work began")
       Problem(problem) => report(1, "can't begin on {options.table}: {problem}")
       CantSave(e) =>

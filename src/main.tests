@@ -58,6 +58,25 @@ test "mistakes in the setup end the run with 2, before it changes anything" with
   })
 }
 
+test "a server that's using its reserved connections has room for no workers" {
+  expect check_workers(1, -3) fails TooManyWorkers { most: 0 }
+}
+
+test "--workers is checked against its own limits before any database is needed" with scenarios {
+  scenarios.run(main, autostart: false, () => {
+    (workers, complaint) = each(
+      ("1001", "--workers"),
+      ("0", "--workers"),
+      ("1000", "DATABASE_URL"),
+      ("2 --workers 80", "twice"),
+    )
+    result = run_command(
+      `orders --set "cents = price * 100" --state job --no-replicas --workers ` + workers
+    )
+    expect result.exit_code == 2 and result.stdout == "" and result.stderr.contains(complaint)
+  })
+}
+
 test "an option that's given twice is refused, so that neither is quietly dropped" with scenarios {
   with_database(() => {
     (option, extra) = each(("--where", "--where id<30 --where price>1"), ("--set", "--set price=0"))

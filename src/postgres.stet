@@ -96,6 +96,30 @@ pub fn PostgresTable.identify(self, timeout: Duration) -> TableId {
   id else panic("a select with no from has a row")
 }
 
+// The server's limit, less the connections that are reserved and those that others are using. It's
+// below zero if some of the reserved ones are in use.
+pub fn free_connections(server: db.Database, timeout: Duration) -> Int {
+  // An ordinary user isn't told what type another user's session is. But each client has a database
+  // and a user, and few of the server's own processes have both. `reserved_connections` is new in
+  // Postgres 16.
+  free = tasks.limit_waits(
+    timeout,
+    () => read_one<Int>(server, """
+      select current_setting('max_connections')::int
+        - current_setting('superuser_reserved_connections')::int
+        - coalesce(current_setting('reserved_connections', true)::int, 0)
+        - count(*)
+      from pg_stat_activity
+      where pid <> pg_backend_pid()
+        and coalesce(backend_type = 'client backend', datid is not null and usesysid is not null)
+      """) catch e {
+      fail problem_of(e)
+    },
+  )
+
+  free else panic("a count has a row")
+}
+
 // With this setting off, a crash of the server could lose an update that the checkpoint has passed.
 // Each of its other values already waits for the disk, and some for a standby too.
 const commit_to_disk: Sql = """

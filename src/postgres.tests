@@ -248,3 +248,34 @@ test "a server that isn't a standby, or has no believable age to give, has no kn
   expect lag_of("true", "'0/1FF'", "null") == :unknown
   expect lag_of("true", "'0/1FF'", "'2027-01-01 12:05Z'") == :unknown
 }
+
+// What a superuser sees of each kind of process. Others see no type for another user's.
+const activity: Sql = """
+  create table shop.pg_stat_activity (pid, datid, usesysid, backend_type) as values
+    (-1, 5, 20, 'client backend'), (-2, 6, 21, 'client backend'),
+    (-3, 5, null, 'autovacuum worker'), (-4, null, 22, 'walsender'),
+    (-5, null, 10, 'logical replication launcher'), (-6, null, null, 'checkpointer')
+  """
+
+test "only clients take up connections, whether or not this user may see what each session is" {
+  execute(activity)
+  if each(true, false) {
+    execute("update shop.pg_stat_activity set backend_type = null")
+  }
+
+  // Postgres 15 has no such setting, so this one stands in for it.
+  reserved = each(0, 5)
+  execute(sql.any_sql("""
+    create function shop.current_setting(name text, is_optional bool) returns text
+    return case name when 'reserved_connections' then nullif({reserved}, 0)::text
+      else pg_catalog.current_setting(name, is_optional) end
+    """))
+  execute("alter role current_user set search_path = shop, pg_catalog")
+  test_db.connect(database => {
+    unreserved = read_one<Int>(database, """
+      select current_setting('max_connections')::int - current_setting('superuser_reserved_connections')::int
+      """)
+      else panic("it has a row")
+    expect free_connections(database, 1s) == unreserved - reserved - 2
+  })
+}
