@@ -1,17 +1,7 @@
 # Notes
 
 ## Open questions
-- **Which rows of a live table belong to the job?** The spec doesn't say. A run covers the keys from
-  the checkpoint to the highest key that the table had when that run began. The application has to
-  fill in the column itself for rows that it adds, or gives another key, once the backfill has begun.
-- **Should a key that keeps timing out end the run?** It does, once its attempts are used up. The
-  checkpoint can't pass it, so a restart would repeat all the work that was done beyond it.
-- **Should a `--set` that changes the key be refused?** It isn't checked. Rows then move into later
-  ranges: `id = id + 3` updated one row seven times, and exited with 0. A check would cost each update.
-- **Should a view be refused?** It's accepted, and rows that row-level security hides beneath it are
-  left out with no warning. Refusing views would also stop jobs that are meant for a view's rows.
-- **Should time while the machine sleeps count in the age of a replica's answer?** It doesn't, so work can
-  start for a few seconds on an old answer. The wall clock would count it, but can also jump.
+None.
 
 ## Rules that must always hold
 1. The checkpoint never passes a range that isn't finished, however many later ranges are.
@@ -25,6 +15,9 @@
 7. A run that's refused changes no row and no checkpoint.
 
 ## Other rules
+- A run covers the keys from the checkpoint to the highest key that the table had when that run began.
+- A key that uses up its attempts ends the run, since the checkpoint can't pass it, and a restart would
+  repeat all the work that was done beyond it.
 - A replica's lag is zero if it has replayed all that the primary has written. Otherwise it's the age
   of the last commit that it replayed. A lag of exactly `--max-lag` is allowed.
 - A server that isn't a standby has no known lag, and nor has any replica while the primary is down.

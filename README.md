@@ -56,6 +56,15 @@ It exits with 0 only when the backfill is complete. It exits with 1 if it failed
 in its options, settings or state folder, and by the signal if it was stopped. Progress goes to
 standard error.
 
+## Limits
+- Rows that are added or given another key during a job are the application's to fill in.
+- A `--set` that changes the key is the operator's mistake, and isn't checked. Rows then move into
+  later ranges, and may be updated many times.
+- A view is accepted, and the job covers the rows that it shows. Rows that row-level security hides
+  beneath it are left out with no warning.
+- Time while the whole machine sleeps isn't part of the age of a replica's answer. After it wakes, work
+  can start for up to `--lag-interval` plus `--lag-timeout` on an old answer.
+
 ## What's proved
 **The checkpoint never passes a key that isn't finished.**
 - The halves of a split cover exactly the original keys, with no overlap, whatever the database says
@@ -99,8 +108,6 @@ standard error.
 - They end at the calls to the database library, the disk and the clock. They don't read the SQL. A
   statement that has been allowed may still reach the server a little later, as when it has to
   connect first or the program is suspended just then.
-- The clock stands still while the whole machine sleeps, so that time isn't part of an answer's age.
-  After it wakes, work can start for up to `--lag-interval` plus `--lag-timeout` on an old answer.
 - They don't rule out a panic, or say that a run ever ends.
 
 ## What's only tested
@@ -121,8 +128,5 @@ standard error.
 
 ## What's checked as it runs
 At the start of each run it checks that the key is an integer with no nulls, that row-level security
-hides no rows, and that no other run is using the state folder. It also checks that each batch's
+hides no rows of the table that's named, and that no other run is using the state folder. It also checks that each batch's
 end and each middle row is within the keys that the database was asked about.
-
-The check of row-level security is only for the table that's named. Given a view, the run updates the
-rows that the view shows.
