@@ -128,5 +128,5 @@ standard error.
 
 ## What's checked as it runs
 At the start of each run it checks that the key is an integer with no nulls, that row-level security
-hides no rows of the table that's named, and that no other run is using the state folder. It also checks that each batch's
-end and each middle row is within the keys that the database was asked about.
+hides no rows of the table that's named, and that no other run is using the state folder. It also
+checks that each batch's end and each middle row is within the keys that the database was asked about.

@@ -283,6 +283,9 @@ fn Standing.answer(self, primary_id: Int?) -> Replicas.lag {
 // primary. If it has replayed all that the primary had written, it has no lag. Otherwise its lag is
 // the age of the last commit that it replayed. Both of those times are from the primary's clock.
 fn measure_lag(primary: db.Database, replica: db.Database) -> Replicas.lag {
+  // No lag is reported without comparing the ids.
+  claim if succeeds and result is not :unknown { Standing.answer returned result }
+
   position = read_with_id<Position>(
     primary,
     "pg_current_wal_flush_lsn()::text as wal, clock_timestamp() as at",

@@ -61,6 +61,11 @@ fn perform(attempt: Attempt, settings: Settings) -> Outcome {
   // Only the database's own confirmation, for exactly these keys, counts as an update.
   claim if result is :updated(_) { Table.update(attempt.keys) returned :updated(_) }
 
+  // A split goes by what the database found among these keys.
+  claim if result is :found_middle(middle) {
+    last Table.middle_row(attempt.keys) returned :found(found) and found == middle
+  }
+
   // It sends one statement, at once. A retry or a delay here wouldn't know about lag or a stop.
   claim Table.update.calls.size + Table.batch_end.calls.size + Table.middle_row.calls.size <= 1
   claim before Table.update(keys) { keys == attempt.keys }
