@@ -12,22 +12,22 @@ is_true "current_setting('max_connections') = '60' and not rolsuper
 
 others=
 trap 'kill -9 $pid $others 2> /dev/null || true' EXIT
-has_others() {
-  is_true "count(*) = $1 from pg_stat_activity where datid is not null and pid <> pg_backend_pid()"
-}
+has_others() { [ "$(wc -l < connected)" -eq "$1" ]; }
 
 # Opens idle sessions until there are this many.
 connect_others() {
   while [ "$(echo $others | wc -w)" -lt "$1" ]; do
-    psql -Xq "$DATABASE_URL" <&4 &
+    psql -XqAt "$DATABASE_URL" -c "select 1" -f - <&4 >> connected &
     others="$others $!"
   done
   await has_others "$1"
 }
 
-# The server takes a moment to notice that the script's last session has ended.
+# The server takes a moment to notice that a session has ended.
+settle() { sleep 0.5; }
+
 start_with() {
-  sleep 0.5
+  settle
   start --no-replicas --timeout 2m --workers "$1"
 }
 
@@ -59,6 +59,7 @@ finish 0
 
 sed 's/"complete"/{"resume_at":1}/' state/checkpoint.json > unfinished
 mkfifo silence
+touch connected
 exec 4<> silence
 for count in 1 2 3 30 55 56; do
   most=$(((57 - count) / 2))
@@ -69,11 +70,13 @@ for count in 1 2 3 30 55 56; do
   start_with $((most + 1))
   finish 2
   grep -q -e "--workers .* $most " err || fail "it didn't name the most that's allowed"
+  settle
   expect "rows left" "$(rows_left)" 5000
   cmp -s unfinished state/checkpoint.json || fail "it changed the checkpoint"
 
   [ "$most" -gt 0 ] || continue
   start_with "$most"
   finish 0
+  settle
   expect "rows left" "$(rows_left)" 0
 done
