@@ -13,11 +13,28 @@ None.
 5. When told to stop, the run starts nothing new, lets what's running end, and saves its place.
 6. However a run ends, restarting it skips no row, and it only reports success once every row is done.
 7. A run that's refused changes no row and no checkpoint.
+8. However a run ends, even by a kill, each row that the job has gone past is either updated or has its
+   key on the saved list.
+9. The checkpoint never passes a listed key, and a job that has one is never complete.
+10. A key is only set aside once it has failed on its own, and no run adds one beyond `--set-aside`.
 
 ## Other rules
-- A run covers the keys from the checkpoint to the highest key that the table had when that run began.
-- A key that uses up its attempts ends the run, since the checkpoint can't pass it, and a restart would
-  repeat all the work that was done beyond it.
+- A run covers the listed keys, and the keys from the one reached to the highest that the table had when
+  that run began. Once a job has reached the end, its runs only cover the listed keys.
+- A key that uses up its attempts and can't be set aside ends the run, since a restart would repeat all
+  the work that was done beyond it.
+- To fail on its own, a key has to fail in an update of just that key. So with `--set-aside`, a wider
+  range whose rows turn out to have one key is cut into that key and the keys on either side, and each
+  piece is tried. The range's timeouts count against the key, but it always gets one try alone.
+- Before a new key is set aside, it's looked up as for a split, to see that it has a row.
+- If a key's attempts fail in different ways, the last one decides whether it's set aside.
+- A listed key only leaves the list when its update is confirmed, even if that's of no rows. So one whose
+  row has been deleted stays for as long as the whole table is locked.
+- A listed key that fails in any other way than for its data or by timing out, as in an outage, is
+  retried or ends the run as any range does. It stays listed, with the reason that it had.
+- Listed keys are started before any new range, but the other workers don't wait for them to end. Each
+  counts toward `--set-aside` until it has left the list, and is logged again if it stays.
+- A run that has tried everything exits with 0 or 3, even if it was told to stop during its last updates.
 - A replica's lag is zero if it has replayed all that the primary has written. Otherwise it's the age
   of the last commit that it replayed. A lag of exactly `--max-lag` is allowed.
 - A server that isn't a standby has no known lag, and nor has any replica while the primary is down.
@@ -29,15 +46,17 @@ None.
 - An answer's lateness is judged when it's read. So one that arrives while the run is suspended, as
   by Ctrl-Z, counts as no answer if the run is resumed more than `--lag-timeout` after the question.
 - Retries, looking for the place to split and the halves of a split all count as new work. Splits go
-  first, and then the lowest keys. No more of the table is divided up while as many ranges are open as
-  there are workers.
+  first, then listed keys, and then the lowest keys. No more of the table is divided up while as many
+  ranges are open as there are workers.
 - A split counts all of a range's rows, whether or not they match `--where`. Looking for its place has
   `--timeout` and `--attempts` tries of its own, and is retried even if the database refuses it.
 - A range that can't be split is looked at again after each timeout, since its rows may have changed.
   The checkpoint stays on its first key, which may be below the key that the run names.
 - The server's own statement and lock timeouts split a range too. A deadlock or a refused connection
   doesn't, but a database that goes silent can't be told from a slow one.
-- The checkpoint is saved every second if it has moved, and at the end. A failed save ends the run.
+- The checkpoint, the list and the key reached are saved together, every second if any has changed, and
+  at the end. A failed save ends the run. A checkpoint that disagrees with the other two is damaged, and
+  a release from before `--set-aside` says the same of any that has a list.
 - A stop waits for the running statements. A second Ctrl-C ends the program at once, and so does a
   wind-down that takes 40 seconds longer than `--timeout`. The last saved checkpoint then stands.
 - A job is its host, port, database, table, key, `--set` and `--where`, as they were written. If the
