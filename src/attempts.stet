@@ -29,15 +29,16 @@ pub fn Attempt.keys_to_blame(self) -> Range {
 }
 
 // After `timed_out` or `unavailable`, an update may or may not have been made. `rejected` means
-// that the database would refuse the same statement again.
-pub type Problem = timed_out | unavailable(Text) | rejected(Text)
+// that the database would refuse the same statement again. So does `bad_data`, but there it may be
+// because of just one row.
+pub type Problem = timed_out | unavailable(Text) | rejected(Text) | bad_data(Text)
 
 pub Problem is Shown {
   fn text(self) -> Text {
     match self {
       :timed_out => "timed out"
       :unavailable(reason) => "the database is unavailable: {reason}"
-      :rejected(reason) => reason
+      :rejected(reason) | :bad_data(reason) => reason
     }
   }
 }

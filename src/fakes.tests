@@ -79,7 +79,7 @@ pub FakeTable is Table {
     if sim.should_fail("update") { return :failed(:unavailable("down")) }
     match Rows.begin_update(keys, Clock.monotonic()) {
       :down => :failed(:unavailable("down"))
-      :refused => :failed(:rejected("a constraint is violated"))
+      :refused => :failed(:bad_data("a constraint is violated"))
       :takes(time) => {
         is_committed = tasks.sleep(time) is :woke
         Rows.end_update(keys, is_committed)

@@ -24,13 +24,20 @@ table meaning_of(sqlstate: Str) -> Str? {
   else    => none
 }
 
+// The classes are cardinality violations, data exceptions, broken constraints, program limits and
+// PL/pgSQL's errors.
+fn is_about_data(sqlstate: Str) -> Bool {
+  sqlstate.first_bytes(2) is "21" | "22" | "23" | "54" | "P0"
+}
+
 fn problem_of(e: error.Error) -> Problem {
   // The caller's own deadline is reported like an outage. The server's time limits are `:slow`.
   if tasks.is_canceled() or e.cause is :slow { return :timed_out }
 
   words = meaning_of(e.code) else e.operator_message()
   reason: Text = if e.code.is_empty() { words } else { "{words} (SQLSTATE {e.code})" }
-  if e.retry_advice() is :permanent { :rejected(reason) } else { :unavailable(reason) }
+  if e.retry_advice() is not :permanent { return :unavailable(reason) }
+  if is_about_data(e.code) { :bad_data(reason) } else { :rejected(reason) }
 }
 
 pub type PostgresTable {

@@ -189,7 +189,7 @@ test "a bad row is a refusal, and leaves its whole range as it was" {
   expect on_table(
     Job { ..orders, assignments: "cents = 100 / (4 - price)" },
     table => table.update(keys(2, 50)),
-  ) == :failed(:rejected("division by zero (SQLSTATE 22012)"))
+  ) == :failed(:bad_data("division by zero (SQLSTATE 22012)"))
   expect cents() == [none, none, none, none, none]
 }
 
@@ -199,14 +199,35 @@ table Raised        | sqlstate: Str | is_timeout: Bool {
   disk_full         | "53100"       | false
 }
 
+fn problem_after_raising(sqlstate: Str) -> Problem {
+  execute(
+    "create or replace function fail_with(code text) returns int language plpgsql as 'begin raise using errcode = code; end'"
+  )
+  job = Job { ..orders, assignments: "cents = fail_with('{sqlstate}')" }
+  :failed(problem) = on_table(job, table => table.update(keys(2, 2))) else panic("it should fail")
+  problem
+}
+
 test "the server's own time limits are timeouts, and its passing troubles are outages" {
   raised = each(Raised.all)
-  execute(
-    "create function fail_with(code text) returns int language plpgsql as 'begin raise using errcode = code; end'"
-  )
-  job = Job { ..orders, assignments: "cents = fail_with('{raised.sqlstate}')" }
-  :failed(problem) = on_table(job, table => table.update(keys(2, 2))) else panic("it should fail")
+  problem = problem_after_raising(raised.sqlstate)
   expect if raised.is_timeout { problem is :timed_out } else { problem is :unavailable(_) }
+}
+
+test "five classes of refusal are for the rows' data, and the others aren't" {
+  for sqlstate in "21000 22003 22P02 23502 23503 23505 23514 54000 54001 P0001 P0004".words() {
+    expect problem_after_raising(sqlstate) is :bad_data(_)
+  }
+
+  for sqlstate in "0A000 20000 27000 2F005 42703 42P01 44000 55000 XX000".words() {
+    expect problem_after_raising(sqlstate) is :rejected(_)
+  }
+}
+
+test "a constraint that's only checked at the commit is a refusal for the data too" {
+  execute("alter table shop.\"Orders\" add constraint once unique (cents) initially deferred")
+  expect on_table(Job { ..orders, assignments: "cents = 1" }, table => table.update(keys(2, 3)))
+    == :failed(:bad_data("it already exists (violates once) (SQLSTATE 23505)"))
 }
 
 // Plays both servers, with functions that hide Postgres's own. The primary is at position 0/200,

@@ -142,7 +142,7 @@ test "a refused update isn't tried again" {
   status = run(all_keys, usual)
   batch = Range { first: 11, last: 20 }
   expect status.checkpoint == :resume_at(11)
-  expect status.stop == :gave_up(batch, :rejected("a constraint is violated"))
+  expect status.stop == :gave_up(batch, :bad_data("a constraint is violated"))
   expect Rows.updates.count(update => update.keys == batch) == 1
 }
 

@@ -136,7 +136,7 @@ pub fn Schedule.record_outcome(edit self, attempt: Attempt, outcome: Outcome, no
 
     // A split gets all of its attempts, however it fails.
     :failed(problem) => if used_up is not none
-        or (problem is :rejected(_) and attempt.action is not :split) {
+        or (problem is :rejected(_) | :bad_data(_) and attempt.action is not :split) {
       @wind_down(:gave_up(attempt.keys_to_blame(), problem))
     }
   }
