@@ -1,20 +1,31 @@
-// Where the checkpoint is kept between runs.
+// Where a job's place is kept between runs.
 import io
 import json { Json }
 import ./job { Job, TableId }
-import ./progress { Checkpoint }
+import ./progress { Checkpoint, Place }
 
 pub port Checkpoints {
-  save(checkpoint: Checkpoint) keeps within forever -> saved | failed(Text)
+  save(place: Place) keeps within forever -> saved | failed(Text)
 }
 
-// A file that has no `table_id` is matched by its job alone.
-data Saved { job: Job, checkpoint: Checkpoint, table_id: TableId? = none }
+// This is all one file, so that a kill can't leave the key reached without the list behind it.
+data Saved {
+  job: Job,
+  checkpoint: Checkpoint,
+  table_id: TableId? = none,  // Without this, the file is matched by its job alone.
+  listed: Place? = none,      // With no key set aside, the checkpoint says it all.
+}
 
 Saved is Json { is_saved = true }
 
 // A checkpoint reads back as it was written, whatever its key.
 claim every saved: Saved { json.try_decode<Saved>(json.encode(saved)) == saved }
+
+fn Saved.place(self) -> Place {
+  @listed else Place { reached: if @checkpoint is :resume_at(key) { :key(key) } else { :end } }
+}
+
+fn Saved.is_consistent(self) -> Bool { @place().checkpoint() == @checkpoint }
 
 pub type Unusable = in_use | damaged(Text) | other_job(Job) | other_table
 
@@ -48,14 +59,14 @@ spec fn Saved.belongs_in(self, folder: StateFolder) -> Bool {
 }
 
 // Returns none if the job has never run.
-pub fn StateFolder.load(self) -> Checkpoint? {
+pub fn StateFolder.load(self) -> Place? {
   // It only returns what the file says, and only if that's about this job and this table.
   claim before io.read(path, _) { identical(path, @file) }
-  claim if succeeds and result is some(checkpoint) {
+  claim if succeeds and result is some(place) {
     any io.read(_, _) returned contents {
       json.decode_strict<Saved>(contents) returns saved
         and saved.belongs_in(self)
-        and saved.checkpoint == checkpoint
+        and saved.place() == place
     }
   }
 
@@ -63,8 +74,8 @@ pub fn StateFolder.load(self) -> Checkpoint? {
   claim every io.read(_, _) returned contents {
     every saved: Saved {
       if json.spells(contents, saved) {
-        if saved.belongs_in(self) {
-          succeeds and result == saved.checkpoint
+        if saved.belongs_in(self) and saved.is_consistent() {
+          succeeds and result == saved.place()
         } else {
           fails Unusable
         }
@@ -74,24 +85,34 @@ pub fn StateFolder.load(self) -> Checkpoint? {
 
   contents = io.read(@file) catch io.Error { reason: :missing, .. } { return none }
   saved = json.decode_strict<Saved>(contents) catch e { fail Unusable.damaged("{e}") }
+  if not saved.is_consistent() {
+    fail Unusable.damaged("it disagrees with the keys that are set aside")
+  }
+
   if saved.job != @job { fail Unusable.other_job(saved.job) }
   if saved.table_id is some(id) and id != @table_id { fail Unusable.other_table }
-  saved.checkpoint
+  saved.place()
+}
+
+fn StateFolder.contents_for(self, place: Place) -> Saved {
+  // It's one that `load` accepts, and it has this very place.
+  claim result.job == @job and result.table_id == @table_id
+  claim result.is_consistent() and result.place() == place
+
+  listed: Place? = if place.set_aside.is_empty() { none } else { place }
+  Saved { job: @job, checkpoint: place.checkpoint(), table_id: @table_id, listed }
 }
 
 pub StateFolder is Checkpoints {
-  fn save(self, checkpoint: Checkpoint) -> Checkpoints.save {
-    // It writes this job, table and checkpoint, and only says so once they're safely on the disk.
+  fn save(self, place: Place) -> Checkpoints.save {
+    // It writes this job, table and place, and only says so once they're safely on the disk.
     claim before io.save(path, contents, is_durable) {
-      identical(path, @file)
-        and is_durable
-        and json.spells(contents, Saved { job: @job, checkpoint, table_id: @table_id })
+      identical(path, @file) and is_durable and json.spells(contents, @contents_for(place))
     }
 
     claim if result is :saved { io.save returned _ }
 
-    saved = Saved { job: @job, checkpoint, table_id: @table_id }
-    io.save(@file, json.encode(saved)) catch e { return :failed("{e}") }
+    io.save(@file, json.encode(@contents_for(place))) catch e { return :failed("{e}") }
     :saved
   }
 }

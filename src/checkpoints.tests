@@ -1,4 +1,5 @@
 import system { FakeDisk }
+import ./fakes { at_key, complete }
 
 with Fs, Disk, FileInfo, FileControl = FakeDisk.new()
 
@@ -12,24 +13,24 @@ const orders = Job {
 
 const orders_id = TableId { database: "shop", oid: 16402 }
 
-fn save_for(job: Job, checkpoint: Checkpoint) {
+fn save_for(job: Job, place: Place) {
   with Checkpoints = StateFolder.open("state", job, orders_id) {
-    expect Checkpoints.save(checkpoint) == :saved
+    expect Checkpoints.save(place) == :saved
   }
 }
 
-fn load_for(job: Job) -> Checkpoint? { StateFolder.open("state", job, orders_id).load() }
+fn load_for(job: Job) -> Place? { StateFolder.open("state", job, orders_id).load() }
 
 test "a job that has never run has no checkpoint" { expect load_for(orders) is none }
 
-test "the latest checkpoint is the one that's loaded" (earlier: Checkpoint, later: Checkpoint) {
+test "the latest checkpoint is the one that's loaded" (earlier: Place, later: Place) {
   save_for(orders, earlier)
   save_for(orders, later)
   expect load_for(orders) == later
 }
 
 test "another job's checkpoint is refused, since it would skip rows" {
-  save_for(orders, :resume_at(500))
+  save_for(orders, at_key(500))
   other = each(
     Job { ..orders, database: "staging:5432/shop" },
     Job { ..orders, table: "refunds" },
@@ -41,7 +42,7 @@ test "another job's checkpoint is refused, since it would skip rows" {
 }
 
 test "so is a checkpoint for another table of the same name" {
-  save_for(orders, :resume_at(500))
+  save_for(orders, at_key(500))
   other = each(TableId { ..orders_id, database: "staging" }, TableId { ..orders_id, oid: 16403 })
   expect StateFolder.open("state", orders, other).load() fails Unusable.other_table
 }
@@ -51,18 +52,32 @@ test "a checkpoint file is read with or without its table's id" {
   table_id = each("", `,"table_id":{"database":"shop","oid":16402}`)
   io.make_folders("state")
   io.save("state/checkpoint.json", "\{" + job + `,"checkpoint":{"resume_at":500}` + table_id + "}")
-  expect load_for(orders) == :resume_at(500)
+  expect load_for(orders) == at_key(500)
 }
 
 test "a damaged checkpoint is refused" {
-  save_for(orders, :resume_at(500))
+  save_for(orders, at_key(500))
   whole = io.read("state/checkpoint.json")
   io.save("state/checkpoint.json", whole[..each(0, whole.size / 2, whole.size - 3)])
   expect load_for(orders) fails Unusable.damaged(_)
 }
 
+test "so is one that has passed a listed key" {
+  save_for(orders, Place { reached: :end, set_aside: Map.of_pairs([(500, "timed out")]) })
+  whole = io.read_text("state/checkpoint.json")
+  passed = each(`{"resume_at":501}`, `"complete"`)
+  io.save("state/checkpoint.json", whole.replace(`{"resume_at":500}`, passed))
+  expect load_for(orders) fails Unusable.damaged(_)
+}
+
+test "a job with no keys set aside is saved as it always was" {
+  save_for(orders, at_key(500))
+  expect io.read_text("state/checkpoint.json")
+    .ends_with(`"},"checkpoint":{"resume_at":500},"table_id":{"database":"shop","oid":16402}}`)
+}
+
 test "a checkpoint that can't be read isn't taken for a job that has never run" {
-  save_for(orders, :resume_at(500))
+  save_for(orders, at_key(500))
   Fs.read.answer_next(:failed(:denied))
   expect load_for(orders) fails io.Error { reason: :denied, .. }
 }
@@ -77,7 +92,7 @@ test "a folder is used by one run at a time" {
 test "a save that fails says why" {
   with Checkpoints = StateFolder.open("state", orders, orders_id) {
     Disk.write_at.answer_next(:failed(:full))
-    expect Checkpoints.save(:complete) is :failed(_)
+    expect Checkpoints.save(complete) is :failed(_)
   }
 
   expect load_for(orders) is none

@@ -3,7 +3,7 @@ import sim
 import tasks
 import ./checkpoints { Checkpoints }
 import ./database { Replicas, Table }
-import ./progress { Checkpoint }
+import ./progress { Place }
 import ./ranges { Middle, Range }
 
 pub data Update { keys: Range, started_at: MonotonicTime }
@@ -119,17 +119,21 @@ pub FakeReplicas is Replicas {
   }
 }
 
-pub shared type FakeCheckpoints { pub saved: Checkpoint? = none, pub is_full: Bool = false }
+// Places that have no keys set aside.
+pub fn at_key(key: Int) -> Place { Place { reached: :key(key) } }
+pub const complete = Place { reached: :end }
+
+pub shared type FakeCheckpoints { pub saved: Place? = none, pub is_full: Bool = false }
 
 pub FakeCheckpoints is Checkpoints {
-  fn save(edit self, checkpoint: Checkpoint) -> Checkpoints.save {
+  fn save(edit self, place: Place) -> Checkpoints.save {
     // In every test, no checkpoint may pass a row that the table hasn't filled in.
     if Rows.lowest_unfilled() is some(key) {
-      expect checkpoint is :resume_at(start) and start <= key
+      expect place.checkpoint() is :resume_at(start) and start <= key
     }
 
     if @is_full or sim.should_fail("save") { return :failed("the disk is full") }
-    @saved = checkpoint
+    @saved = place
     :saved
   }
 }

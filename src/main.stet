@@ -176,9 +176,9 @@ fn report(exit_code: u8, message: Str) -> u8 {
 }
 
 fn report_status(status: Status) -> u8 {
-  claim (result == 0) == (status.checkpoint is :complete)
+  claim (result == 0) == (status.place.checkpoint() is :complete)
 
-  :resume_at(key) = status.checkpoint else {
+  :resume_at(key) = status.place.checkpoint() else {
     Console.print("complete: {status.rows_updated.with_noun("row", "rows")} updated")
     return 0
   }
@@ -217,7 +217,7 @@ fn main() -> u8 {
   // The run gets the options that were typed, and succeeds only if the backfill is complete.
   claim before backfill(options) { cli.read<Options> returned options }
   claim if result == 0 {
-    any backfill(_) returned status { status.checkpoint is :complete }
+    any backfill(_) returned status { status.place.checkpoint() is :complete }
   }
 
   options = cli.read<Options>("backfill", reject_repeats: true) catch e { return cli.report(e) }

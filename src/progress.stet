@@ -25,6 +25,30 @@ pub fn Checkpoint.keys_left(self, table_keys: Range) -> Range? {
   Range { first: max(start, table_keys.first), last: table_keys.last }
 }
 
+// The lowest key that's neither finished nor set aside.
+pub type Reached = key(Int) | end
+
+pub spec fn Reached.is_beyond(self, key: Int) -> Bool {
+  self is :end or (self is :key(first) and key < first)
+}
+
+// How far a job has got, and the keys that it has to come back for, each with its reason.
+pub data Place { reached: Reached, set_aside: Map<Int, Text> = Map() }
+
+pub fn Place.checkpoint(self) -> Checkpoint {
+  // It never passes a listed key, or the key reached. So a job that has either isn't complete.
+  claim every key: Int {
+    if result.has_passed(key) { @reached.is_beyond(key) and not @set_aside.has(key) }
+  }
+
+  // It's also as far along as it can be.
+  claim if result is :resume_at(key) { @reached == :key(key) or @set_aside.has(key) }
+
+  var keys_left = @set_aside.keys()
+  if @reached is :key(key) { keys_left.push(key) }
+  :resume_at(keys_left.min() else return :complete)
+}
+
 // Only the gaps are kept, so this stays small however far the work gets ahead of a stuck range.
 pub type Progress {
   pub readonly keys: Range,  // all that this run set out to do
@@ -59,15 +83,15 @@ pub fn Progress.finish(edit self, done: Range) {
   @finished = proof_only(@finished + [done])
 }
 
-pub fn Progress.checkpoint(self) -> Checkpoint {
+pub fn Progress.place(self) -> Place {
   // A restart skips no key that's still to be done.
   claim every key: Int {
-    if @keys.has(key) and result.has_passed(key) { @was_finished(key) }
+    if @keys.has(key) and result.reached.is_beyond(key) { @was_finished(key) }
   }
 
   // It's also as far along as it can be.
-  claim if result is :resume_at(key) { @keys.has(key) and not @was_finished(key) }
+  claim if result.reached is :key(key) { @keys.has(key) and not @was_finished(key) }
 
-  lowest = @unfinished.min_by(range => range.first) else return :complete
-  :resume_at(lowest.first)
+  lowest = @unfinished.min_by(range => range.first)
+  Place { reached: if lowest is some(range) { :key(range.first) } else { :end } }
 }

@@ -4,13 +4,13 @@ test "the checkpoint waits for the earliest range, and then jumps over the later
   var progress = Progress.new(range(1, 40))
   progress.finish(range(11, 20))
   progress.finish(range(21, 30))
-  expect progress.checkpoint() == :resume_at(1)
+  expect progress.place().checkpoint() == :resume_at(1)
 
   progress.finish(range(1, 10))
-  expect progress.checkpoint() == :resume_at(31)
+  expect progress.place().checkpoint() == :resume_at(31)
 
   progress.finish(range(31, 40))
-  expect progress.checkpoint() == :complete
+  expect progress.place().checkpoint() == :complete
 }
 
 test "work beyond a stuck key takes no more memory" {
@@ -42,6 +42,13 @@ test "the checkpoint is the first key that isn't ticked off" (
       :complete
     }
 
-    expect progress.checkpoint() == expected
+    expect progress.place().checkpoint() == expected
   }
+}
+
+test "the checkpoint is the lowest of the listed keys and the key reached" {
+  set_aside = Map<Int, Text>.of_pairs([(9, "no"), (5, "no")])
+  expect Place { reached: :end, set_aside }.checkpoint() == :resume_at(5)
+  expect Place { reached: :key(7), set_aside }.checkpoint() == :resume_at(5)
+  expect Place { reached: :key(3), set_aside }.checkpoint() == :resume_at(3)
 }

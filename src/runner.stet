@@ -5,7 +5,7 @@ import tasks
 import ./attempts { Attempt, Outcome, Problem }
 import ./checkpoints { Checkpoints }
 import ./database { Replicas, Table }
-import ./progress { Checkpoint }
+import ./progress { Place }
 import ./ranges { Range }
 import ./schedule { Count, Schedule, Status, Step }
 import ./throttle { Throttle }
@@ -261,11 +261,11 @@ fn watch_replica(replica: Size, settings: Settings) {
   }
 }
 
-fn save(checkpoint: Checkpoint) {
-  claim before Checkpoints.save(written) { written == checkpoint }
-  claim if succeeds { Checkpoints.save(checkpoint) returned :saved }
+fn save(place: Place) {
+  claim before Checkpoints.save(written) { written == place }
+  claim if succeeds { Checkpoints.save(place) returned :saved }
 
-  match tasks.limit_waits(save_timeout, () => Checkpoints.save(checkpoint)) {
+  match tasks.limit_waits(save_timeout, () => Checkpoints.save(place)) {
     :saved => {}
     :failed(reason) => fail CantSave { reason }
     :timed_out | :canceled | :malformed => fail CantSave { reason: "the save didn't finish" }
@@ -275,22 +275,20 @@ fn save(checkpoint: Checkpoint) {
 // Saving as the run goes limits what a crash can cost. Work that can't be recorded would only have
 // to be repeated, so a failed save ends the run.
 fn keep_saving() {
-  claim before save(checkpoint) {
-    last Board.status returned status and status.checkpoint == checkpoint
-  }
+  claim before save(place) { last Board.status returned status and status.place == place }
 
-  var last_saved: Checkpoint? = none
+  var last_saved: Place? = none
   loop {
-    checkpoint = Board.status().checkpoint
-    if checkpoint != last_saved {
-      save(checkpoint) catch e {
+    place = Board.status().place
+    if place != last_saved {
+      save(place) catch e {
         if tasks.is_canceled() { return }
         Board.wind_down(:cant_save(e.reason))
         board_changed.wake_all()
         return
       }
 
-      last_saved = checkpoint
+      last_saved = place
     }
 
     if not rest(save_interval) { return }
@@ -300,7 +298,7 @@ fn keep_saving() {
 fn log_progress(keys: Range) {
   while rest(progress_interval) {
     status = Board.status()
-    if status.checkpoint is :resume_at(key) {
+    if status.place.checkpoint() is :resume_at(key) {
       Log.line("{status.rows_updated} rows updated, checkpoint at key {key} of {keys.last}")
     }
   }
@@ -314,12 +312,12 @@ fn wind_down_when_canceled() {
 
 fn run_tasks(keys: Range, settings: Settings) -> Status {
   // What's saved always comes from the schedule, and a result is never ahead of what's saved.
-  claim before save(checkpoint) {
-    any Board.status returned status { status.checkpoint == checkpoint }
+  claim before save(place) {
+    any Board.status returned status { status.place == place }
   }
 
   claim if succeeds {
-    save(result.checkpoint) returned _ and Board.status returned result
+    save(result.place) returned _ and Board.status returned result
   }
 
   // Every replica is watched, and every task has the caller's settings.
@@ -354,7 +352,7 @@ fn run_tasks(keys: Range, settings: Settings) -> Status {
     ),
   )
 
-  tasks.uncanceled(save_timeout, () => save(status.checkpoint))
+  tasks.uncanceled(save_timeout, () => save(status.place))
   status
 }
 
@@ -406,23 +404,24 @@ fn key_bounds(timeout: Duration) -> Range? {
 }
 
 // Whether the key lies within the table's bounds, and an earlier run hasn't got past it.
-spec fn is_left(key: Int, bounds: Range?, saved: Checkpoint?) -> Bool {
-  is_passed = saved is some(:complete) or (saved is some(:resume_at(start)) and key < start)
+spec fn is_left(key: Int, bounds: Range?, saved: Place?) -> Bool {
+  is_passed = saved is some(place) and place.checkpoint().has_passed(key)
   bounds is some(table_keys) and table_keys.first <= key <= table_keys.last and not is_passed
 }
 
 fn complete_without_work() -> Status {
   claim if succeeds {
-    result.checkpoint is :complete and save(:complete) returned _
+    result.place.checkpoint() is :complete and save(result.place) returned _
   }
 
-  tasks.uncanceled(save_timeout, () => save(:complete))
-  Status { checkpoint: :complete, rows_updated: 0, stop: none }
+  place = Place { reached: :end }
+  tasks.uncanceled(save_timeout, () => save(place))
+  Status { place, rows_updated: 0, stop: none }
 }
 
 // Updates the rows that the saved checkpoint hasn't passed, or all of them if there's none, and
 // saves how far it got. Canceling the calling task tells it to stop.
-pub fn backfill(saved: Checkpoint?, settings: Settings) -> Status {
+pub fn backfill(saved: Place?, settings: Settings) -> Status {
   // A run is given all the keys that are left and no others, and the caller's own settings.
   claim before run(keys, given) {
     given == settings
@@ -442,7 +441,7 @@ pub fn backfill(saved: Checkpoint?, settings: Settings) -> Status {
   claim run.calls.size <= 1
   claim never uses Table except [Table.key_bounds, run]
 
-  start = saved else :resume_at(Int.min_value())
+  start = (saved else Place { reached: :key(Int.min_value()) }).checkpoint()
   if key_bounds(settings.timeout) is some(bounds) and start.keys_left(bounds) is some(keys) {
     Log.line("updating {keys}")
     return run(keys, settings)

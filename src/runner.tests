@@ -2,6 +2,7 @@ import sim
 import ./ranges { Middle }
 import ./fakes {
   FakeCheckpoints, FakeReplicas, FakeTable, Health, ReplicaHealth, ReplicaStates, Rows, TableState,
+  at_key, complete,
 }
 
 const usual = Settings {
@@ -24,7 +25,7 @@ with ReplicaHealth = ReplicaStates { states: [:behind(0s), :behind(5s)] },
   Replicas = FakeReplicas {}
 
 test "every row is updated once, by as many workers as were asked for" {
-  expect run(all_keys, usual) == Status { checkpoint: :complete, rows_updated: 100, stop: none }
+  expect run(all_keys, usual) == Status { place: complete, rows_updated: 100, stop: none }
   expect Rows.filled.size == 100
   expect Rows.updates.size == 10
   expect Rows.most_running == 3
@@ -33,20 +34,20 @@ test "every row is updated once, by as many workers as were asked for" {
 test "keys that are far apart still make full batches" {
   Rows.keys = [Int.min_value(), -5, 1 << 40, Int.max_value()]
   widest = Range { first: Int.min_value(), last: Int.max_value() }
-  expect run(widest, Settings { ..usual, batch_rows: 2 }).checkpoint == :complete
+  expect run(widest, Settings { ..usual, batch_rows: 2 }).place == complete
   expect Rows.filled.size == 4 and Rows.updates.size == 2
 }
 
 test "ranges that are too slow are split until they fit" {
   Rows.time_per_row = 300ms
-  expect run(all_keys, usual).checkpoint == :complete
+  expect run(all_keys, usual).place == complete
   expect Rows.filled.size == 100
 }
 
 test "twenty slow rows cost three timeouts, even if the last key is far from the others" {
   Rows.keys = Rows.keys[..19] + [each(20, 9_000_000_000_000_000_000)]
   Rows.time_per_row = 150ms
-  expect backfill(none, Settings { ..usual, batch_rows: 20 }).checkpoint == :complete
+  expect backfill(none, Settings { ..usual, batch_rows: 20 }).place == complete
   expect Table.update.calls.count(call => call.result is not some(:updated(_))) == 3
 }
 
@@ -54,7 +55,7 @@ test "an update with no answer is split if it was late, and repeated if the answ
   (answer, next_last) = each<(Table.update, Int)>((:timed_out, 5), (:canceled, 5), (:malformed, 10))
   Table.update.answer_next(answer)
   expect run(all_keys, Settings { ..usual, workers: 1 })
-    == Status { checkpoint: :complete, rows_updated: 100, stop: none }
+    == Status { place: complete, rows_updated: 100, stop: none }
   expect Rows.updates[0].keys == Range { first: 1, last: next_last }
 }
 
@@ -62,7 +63,7 @@ test "a key that keeps timing out is the only one left, and the checkpoint stays
   Rows.locked.add(37)
   stuck = Range { first: 37, last: 37 }
   expect run(all_keys, usual)
-    == Status { checkpoint: :resume_at(37), rows_updated: 99, stop: :gave_up(stuck, :timed_out) }
+    == Status { place: at_key(37), rows_updated: 99, stop: :gave_up(stuck, :timed_out) }
   expect Rows.updates.count(update => update.keys == stuck) == 4
 }
 
@@ -71,7 +72,7 @@ test "a range whose rows have one key gets that key's attempts, and the run name
   Rows.locked.add(500)
   stuck = Range { first: 500, last: 500 }
   expect backfill(none, usual)
-    == Status { checkpoint: :resume_at(11), rows_updated: 2, stop: :gave_up(stuck, :timed_out) }
+    == Status { place: at_key(11), rows_updated: 2, stop: :gave_up(stuck, :timed_out) }
   expect Rows.updates.count(update => update.keys == Range { first: 11, last: 500 }) == 4
 }
 
@@ -79,7 +80,7 @@ test "a range with no rows isn't split, and isn't skipped" {
   Rows.keys = []
   for _ in 0..4 { Table.update.answer_next(:timed_out) }
   expect run(all_keys, usual)
-    == Status { checkpoint: :resume_at(1), rows_updated: 0, stop: :gave_up(all_keys, :timed_out) }
+    == Status { place: at_key(1), rows_updated: 0, stop: :gave_up(all_keys, :timed_out) }
   expect Table.update.calls.map(call => call.args.keys) == List.filled(4, all_keys)
 }
 
@@ -94,7 +95,7 @@ test "a range that couldn't be split is split after all, once it has rows of oth
     },
   )
 
-  expect status.checkpoint == :resume_at(21) and Rows.filled == Set.of([20, 80])
+  expect status.place == at_key(21) and Rows.filled == Set.of([20, 80])
 }
 
 test "a split that fails in any way is tried as often as --attempts allows" {
@@ -114,10 +115,10 @@ test "a split that fails in any way is tried as often as --attempts allows" {
   expect Table.middle_row.calls.size == 4
   expect status
     == if failures < 4 {
-      Status { checkpoint: :complete, rows_updated: 100, stop: none }
+      Status { place: complete, rows_updated: 100, stop: none }
     } else {
       Status {
-        checkpoint: :resume_at(1),
+        place: at_key(1),
         rows_updated: 0,
         stop: :gave_up(Range { first: 1, last: 10 }, problem),
       }
@@ -134,20 +135,20 @@ test "a run outlasts a short outage" {
     },
   )
 
-  expect status.checkpoint == :complete and Rows.filled.size == 100
+  expect status.place == complete and Rows.filled.size == 100
 }
 
 test "a refused update isn't tried again" {
   Rows.refused.add(15)
   status = run(all_keys, usual)
   batch = Range { first: 11, last: 20 }
-  expect status.checkpoint == :resume_at(11)
+  expect status.place == at_key(11)
   expect status.stop == :gave_up(batch, :bad_data("a constraint is violated"))
   expect Rows.updates.count(update => update.keys == batch) == 1
 }
 
 test "a run needs no replicas" {
-  expect run(all_keys, Settings { ..usual, replicas: [] }).checkpoint == :complete
+  expect run(all_keys, Settings { ..usual, replicas: [] }).place == complete
 }
 
 test "nothing starts until every replica reports a small lag" {
@@ -164,7 +165,7 @@ test "nothing starts until every replica reports a small lag" {
     },
   )
 
-  expect status.checkpoint == :complete and Rows.filled.size == 100
+  expect status.place == complete and Rows.filled.size == 100
 }
 
 // Trouble is seen at the next question, or for a replica that hangs, when that times out.
@@ -192,7 +193,7 @@ test "a run pauses when a replica gets into trouble, and lets its running update
     },
   )
 
-  expect status == Status { checkpoint: :complete, rows_updated: 100, stop: none }
+  expect status == Status { place: complete, rows_updated: 100, stop: none }
 }
 
 test "one bad answer stops work at once, and not only when the last good one runs out" {
@@ -248,7 +249,7 @@ test "a pause of hours uses up no attempts, and the run goes on afterward" {
     },
   )
 
-  expect status == Status { checkpoint: :complete, rows_updated: 100, stop: none }
+  expect status == Status { place: complete, rows_updated: 100, stop: none }
 }
 
 // Its answers get past the caller's deadline, as one does that arrives while the program is
@@ -279,20 +280,20 @@ test "the checkpoint is saved while the run goes on, but not past a slow range" 
     () => {
       sim.sleep(30s)
       expect Rows.filled.size == 90
-      expect Checkpoints.saved == :resume_at(31)
+      expect Checkpoints.saved == at_key(31)
       Rows.locked.clear()
     },
   )
 
-  expect Checkpoints.saved == :complete
+  expect Checkpoints.saved == complete
 }
 
 test "when told to stop, it starts nothing, lets its updates end and saves its place" {
   Rows.time_per_row = 80ms
   status = tasks.cancel_when(() => run(all_keys, usual), () => sim.sleep(1.2s))
-  expect status == Status { checkpoint: :resume_at(61), rows_updated: 60, stop: :asked }
+  expect status == Status { place: at_key(61), rows_updated: 60, stop: :asked }
   expect Rows.updates.size == 6
-  expect Checkpoints.saved == :resume_at(61)
+  expect Checkpoints.saved == at_key(61)
 }
 
 type Few = Int where 1 <= it <= 5
@@ -312,9 +313,8 @@ test "whenever it's told to stop, no update starts later and none is cut short" 
 
   expect Rows.updates.all(update => update.started_at <= stop_at)
   expect Rows.filled.size == Rows.updates.size * 2
-  expect status.checkpoint
-    == if Rows.lowest_unfilled() is some(key) { :resume_at(key) } else { :complete }
-  expect Checkpoints.saved == status.checkpoint
+  expect status.place == if Rows.lowest_unfilled() is some(key) { at_key(key) } else { complete }
+  expect Checkpoints.saved == status.place
 }
 
 test "a stop that comes before the first range starts nothing" {
@@ -327,7 +327,7 @@ test "a stop that comes before the first range starts nothing" {
     () => sim.sleep(1s),
   )
 
-  expect status == Status { checkpoint: :resume_at(1), rows_updated: 0, stop: :asked }
+  expect status == Status { place: at_key(1), rows_updated: 0, stop: :asked }
   expect Table.batch_end never called
 }
 
@@ -335,14 +335,14 @@ test "a stop doesn't wait for a replica or for a retry" {
   if each(true, false) { ReplicaHealth.states[0] = :hangs } else { Rows.is_down = true }
   began = Clock.monotonic()
   status = tasks.cancel_when(() => run(all_keys, usual), () => sim.sleep(4s))
-  expect status == Status { checkpoint: :resume_at(1), rows_updated: 0, stop: :asked }
+  expect status == Status { place: at_key(1), rows_updated: 0, stop: :asked }
   expect Clock.monotonic() - began < 4.1s
 }
 
 test "an update that times out during a stop is left for the restart" {
   Rows.locked.add(15)
   status = tasks.cancel_when(() => run(all_keys, usual), () => sim.sleep(900ms))
-  expect status == Status { checkpoint: :resume_at(11), rows_updated: 90, stop: :asked }
+  expect status == Status { place: at_key(11), rows_updated: 90, stop: :asked }
   expect Table.middle_row never called
 }
 
@@ -356,13 +356,12 @@ test "one failed save ends the run, which then saves its place" {
   Checkpoints.save.answer_next(:failed("the disk is full"))
   status = run(all_keys, usual)
   expect status.stop == :cant_save("the disk is full")
-  expect Checkpoints.saved == status.checkpoint
+  expect Checkpoints.saved == status.place
 }
 
 test "a restart begins at the checkpoint" {
   Rows.filled.extend(Rows.keys[..40])
-  expect backfill(:resume_at(41), usual)
-    == Status { checkpoint: :complete, rows_updated: 60, stop: none }
+  expect backfill(at_key(41), usual) == Status { place: complete, rows_updated: 60, stop: none }
   expect Rows.updates[0].keys == Range { first: 41, last: 50 }
 }
 
@@ -370,8 +369,8 @@ test "a restart covers the last key, and a checkpoint whose own row has been del
   (start, first_left) = each((100, 100), (41, 45), (Int.min_value(), 1))
   Rows.keys.retain(key => key < start or key >= first_left)
   Rows.filled.extend(Rows.keys.filter(key => key < start))
-  expect backfill(:resume_at(start), usual)
-    == Status { checkpoint: :complete, rows_updated: 101 - first_left, stop: none }
+  expect backfill(at_key(start), usual)
+    == Status { place: complete, rows_updated: 101 - first_left, stop: none }
 }
 
 test "a job with nothing left isn't reported as complete unless that's saved" {
@@ -381,10 +380,10 @@ test "a job with nothing left isn't reported as complete unless that's saved" {
 }
 
 test "an empty table, or one with nothing past the checkpoint, is complete at once" {
-  saved = each<Checkpoint?>(none, :resume_at(101), :complete)
+  saved = each<Place?>(none, at_key(101), complete)
   if saved is none { Rows.keys = [] } else { Rows.filled.extend(Rows.keys) }
-  expect backfill(saved, usual).checkpoint == :complete
-  expect Rows.updates.is_empty() and Checkpoints.saved == :complete
+  expect backfill(saved, usual).place == complete
+  expect Rows.updates.is_empty() and Checkpoints.saved == complete
 }
 
 test "a table that can't be read isn't taken for an empty one" {
@@ -406,7 +405,7 @@ test "a measurement that times out is tried again, and one that's refused ends t
   expect backfill(none, usual).stop == :gave_up(all_keys, :rejected("no"))
 
   Table.batch_end.answer_next(:failed(:timed_out))
-  expect backfill(none, usual).checkpoint == :complete
+  expect backfill(none, usual).place == complete
 }
 
 // Runs from the saved checkpoint, and tells the run to stop after this long.
@@ -418,7 +417,7 @@ fn run_for(time: Duration, settings: Settings) {
     return
   }
 
-  if status.checkpoint is :complete { expect Rows.lowest_unfilled() is none }
+  if status.place == complete { expect Rows.lowest_unfilled() is none }
 }
 
 test "whatever fails and whenever it's stopped, a restart fills in the rest" {
@@ -428,7 +427,7 @@ test "whatever fails and whenever it's stopped, a restart fills in the rest" {
   stop_after = each(500ms, 1.5s, 1h)
   simulate(() => sim.with_crashes(() => run_for(stop_after, settings)))
 
-  expect backfill(Checkpoints.saved, settings).checkpoint == :complete
+  expect backfill(Checkpoints.saved, settings).place == complete
   expect Rows.lowest_unfilled() is none
 }
 
@@ -453,7 +452,7 @@ test "any table is filled in, through stops, locks and lag" (
 
   Rows.locked.clear()
   ReplicaHealth.states[0] = :behind(0s)
-  expect backfill(Checkpoints.saved, settings).checkpoint == :complete
+  expect backfill(Checkpoints.saved, settings).place == complete
   expect Rows.lowest_unfilled() is none
   expect Rows.most_running <= workers
 }
@@ -502,7 +501,7 @@ test "a slow range is split as evenly as its rows allow" (groups: Groups, worker
   sim.set_max_delay(0ms)
   Rows.time_per_row = 300ms  // Three rows fit in the timeout, and four don't.
   fill_table(groups.map(group => Group { ..group, is_locked: false }))
-  expect backfill(none, Settings { ..usual, workers, batch_rows: 100 }).checkpoint == :complete
+  expect backfill(none, Settings { ..usual, workers, batch_rows: 100 }).place == complete
 
   tried = Rows.updates.map(update => update.keys)
   for at, slow in tried {

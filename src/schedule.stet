@@ -1,6 +1,6 @@
 // All the state of a run, and the decisions about what to do next. It does no input or output.
 import ./attempts { Attempt, Outcome, Problem, covers }
-import ./progress { Checkpoint, Progress }
+import ./progress { Place, Progress }
 import ./ranges { Range }
 import ./throttle { Report, Throttle }
 
@@ -172,13 +172,15 @@ pub fn Schedule.wind_down(edit self, take reason: Stop) {
   if @stop is none { @stop = reason }
 }
 
-pub data Status { checkpoint: Checkpoint, rows_updated: Int, stop: Stop? }
+pub data Status { place: Place, rows_updated: Int, stop: Stop? }
 
 pub fn Schedule.status(self) -> Status {
-  claim result.checkpoint == @progress.checkpoint()
+  claim result.place == @progress.place()
   claim every key: Int {
-    if @progress.keys.has(key) and result.checkpoint.has_passed(key) { @progress.was_finished(key) }
+    if @progress.keys.has(key) and result.place.checkpoint().has_passed(key) {
+      @progress.was_finished(key)
+    }
   }
 
-  Status { checkpoint: @progress.checkpoint(), rows_updated: @rows_updated, stop: @stop }
+  Status { place: @progress.place(), rows_updated: @rows_updated, stop: @stop }
 }

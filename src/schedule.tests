@@ -1,4 +1,5 @@
 import ./attempts { Action }
+import ./fakes { at_key, complete }
 import ./ranges { Middle }
 
 fn keys(first: Int, last: Int) -> Range { Range { first, last } }
@@ -32,11 +33,11 @@ test "ranges may end in any order, and workers leave when all have" {
   early = schedule.start_batch(keys(1, 50), now)
   late = schedule.start_batch(keys(51, 100), now)
   schedule.record_outcome(late, :updated(50), now)
-  expect schedule.status().checkpoint == :resume_at(1)
+  expect schedule.status().place == at_key(1)
   expect schedule.next_step(now) == :wait(forever)
 
   schedule.record_outcome(early, :updated(50), now)
-  expect schedule.status() == Status { checkpoint: :complete, rows_updated: 100, stop: none }
+  expect schedule.status() == Status { place: complete, rows_updated: 100, stop: none }
   expect schedule.next_step(now) == :exit
 }
 
@@ -89,7 +90,7 @@ test "a key that uses up its attempts ends the run, with the checkpoint on it" {
 
   expect schedule.next_step(now + 1m) == :exit
   expect schedule.status()
-    == Status { checkpoint: :resume_at(1), rows_updated: 0, stop: :gave_up(keys(1, 1), :timed_out) }
+    == Status { place: at_key(1), rows_updated: 0, stop: :gave_up(keys(1, 1), :timed_out) }
 }
 
 test "a refusal ends the run at once, but what's running still counts" {
@@ -102,6 +103,6 @@ test "a refusal ends the run at once, but what's running still counts" {
 
   schedule.wind_down(:asked)
   schedule.record_outcome(early, :updated(10), now)
-  expect schedule.status().checkpoint == :resume_at(11)
+  expect schedule.status().place == at_key(11)
   expect schedule.status().stop == :gave_up(keys(11, 20), :rejected("no"))
 }
