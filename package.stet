@@ -3,6 +3,7 @@ stet 55 sha384:26ddffcae810c9e652173bd82c143449b901fbec22662ef3d37be99e9c436ea6b
 // All that this program may access. If its code needs more, stet check says what to add.
 limits src/main.stet
   may connect to $DATABASE_URL, $REPLICAS_URL
+  may read $--status
   may edit $--state
   only src/checkpoints may use files except files.read
   // The operator's own SQL and names go into statements, in this module alone.

@@ -40,6 +40,25 @@ pub Unusable is Shown {
   }
 }
 
+fn file_in(folder: Path) -> Path { "{folder}/checkpoint.json" }
+
+// Returns none if the job has never run.
+fn read_saved(file: Path) -> Saved? {
+  contents = io.read(file) catch io.Error { reason: :missing, .. } { return none }
+  saved = json.decode_strict<Saved>(contents) catch e { fail Unusable.damaged("{e}") }
+  if not saved.is_consistent() {
+    fail Unusable.damaged("it disagrees with the keys that are set aside")
+  }
+
+  saved
+}
+
+// What was last saved in a folder. It takes no lock, since a save replaces the whole file at once.
+pub fn look_in(folder: Path) -> (Job, Place)? {
+  saved = try read_saved(file_in(folder))
+  (saved.job, saved.place())
+}
+
 // A job's state folder, which no other run can open while this value lasts.
 pub type StateFolder { file: Path, job: Job, table_id: TableId, lock: io.Lock }
 
@@ -51,7 +70,7 @@ pub fn StateFolder.open(folder: Path, take job: Job, take table_id: TableId) -> 
     fail Unusable.in_use
   }
 
-  StateFolder { file: "{folder}/checkpoint.json", job, table_id, lock }
+  StateFolder { file: file_in(folder), job, table_id, lock }
 }
 
 spec fn Saved.belongs_in(self, folder: StateFolder) -> Bool {
@@ -83,12 +102,7 @@ pub fn StateFolder.load(self) -> Place? {
     }
   }
 
-  contents = io.read(@file) catch io.Error { reason: :missing, .. } { return none }
-  saved = json.decode_strict<Saved>(contents) catch e { fail Unusable.damaged("{e}") }
-  if not saved.is_consistent() {
-    fail Unusable.damaged("it disagrees with the keys that are set aside")
-  }
-
+  saved = try read_saved(@file)
   if saved.job != @job { fail Unusable.other_job(saved.job) }
   if saved.table_id is some(id) and id != @table_id { fail Unusable.other_table }
   saved.place()

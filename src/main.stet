@@ -3,6 +3,7 @@
 import cli
 import error
 import io
+import printf
 import settings
 import sockets
 import system
@@ -13,6 +14,7 @@ import ./checkpoints { Checkpoints, StateFolder, Unusable }
 import ./database { Replicas, Table }
 import ./job { Job }
 import ./postgres { PostgresReplicas, PostgresTable, WithoutUtcNotice }
+import ./progress { Place }
 import ./runner { CantSave }
 import ./schedule { Count, Status }
 
@@ -27,10 +29,11 @@ type Time = Duration where it > 0s, "has to be more than 0s"
 
 // Fills in a column of a large, live Postgres table, a few ranges of keys at a time.
 // DATABASE_URL names the database, and REPLICAS_URL lists its replicas.
+// A run needs TABLE, --set and --state. To see what's left of a job, give --status alone.
 data Options {
-  table: Text,
-  assignments: Text,        // what to set, as in "cents = price * 100"
-  state: cli.File,          // the folder that keeps this job's checkpoint
+  table: Text?,
+  assignments: Text?,       // what to set, as in "cents = price * 100"
+  state: cli.File?,         // the folder that keeps this job's checkpoint
   condition: Text?,         // update only the rows that match
   key: Text = "id",         // an indexed column of integers
   workers: Workers = 4,     // how many ranges to update at once
@@ -41,6 +44,7 @@ data Options {
   lag_interval: Time = 1s,  // how often to ask each replica
   lag_timeout: Time = 2s,   // a replica that takes longer to answer is lagging
   no_replicas: Bool,        // the database has no replicas to watch
+  status: cli.File?,        // print what was last saved in this state folder, and run nothing
 }
 
 Options is cli.Cli {
@@ -48,7 +52,8 @@ Options is cli.Cli {
   assignments as "--set SQL",
   state as "--state FOLDER",
   condition as "--where SQL",
-  key as "--key COLUMN"
+  key as "--key COLUMN",
+  status as "--status FOLDER"
 }
 
 data Addresses { primary: settings.Postgres, replicas: List<settings.Postgres> }
@@ -117,7 +122,9 @@ spec fn is_job_of(job: Job, options: Options) -> Bool {
     and job.condition == options.condition
 }
 
-fn backfill(options: Options) -> Status {
+fn backfill(options: Options, table_name: Str, assignments: Str, state: Path) -> Status {
+  proved require options.table == table_name and options.assignments == assignments
+
   // The run has the operator's limits and every replica, and begins at the saved checkpoint.
   claim before runner.backfill(saved, given) {
     has_limits_of(given, options)
@@ -145,9 +152,9 @@ fn backfill(options: Options) -> Status {
   replicas = addresses.replicas.map(url => open_database(url, options.workers))
   job = Job {
     database: "{server_name(addresses.primary)}/{addresses.primary.database}",
-    table: options.table,
+    table: table_name,
     key: options.key,
-    assignments: options.assignments,
+    assignments,
     condition: options.condition,
   }
 
@@ -164,7 +171,7 @@ fn backfill(options: Options) -> Status {
 
   check_workers(options.workers, postgres.free_connections(primary, options.timeout))
   table = PostgresTable.new(primary, job)
-  folder = StateFolder.open(options.state.path(), job, table.identify(options.timeout))
+  folder = StateFolder.open(state, job, table.identify(options.timeout))
   saved = folder.load()
   with Checkpoints = folder, Table = table, Replicas = PostgresReplicas { primary, replicas } {
     runner.backfill(saved, run_settings)
@@ -192,19 +199,24 @@ fn report_status(status: Status) -> u8 {
   report(1, "{why}. Run the same command to resume at key {key}.")
 }
 
+fn report_misuse(message: LogLine) -> u8 { cli.report(cli.invalid("backfill", message)) }
+
 fn run(options: Options) -> u8 {
-  status = backfill(options) catch failure {
+  assignments = options.assignments else return report_misuse("--set is needed")
+  state = options.state else return report_misuse("--state is needed")
+  table = options.table else return report_misuse("too few arguments for TABLE: expected 1")
+  status = backfill(options, table, assignments, state.path()) catch failure {
     return match failure {
       settings.Invalid(e) => report(2, "{e}")
       error.Error(e) => report(2, e.operator_message())
       io.Error(e) => report(2, "{e}")
-      Unusable(why) => report(2, "can't use the state in {options.state.text()}: {why}")
+      Unusable(why) => report(2, "can't use the state in {state.text()}: {why}")
       TooManyWorkers(e) => report(
         2,
         "--workers can be at most {e.most} now, which is half of the primary's free connections",
       )
       Problem(_) if tasks.is_canceled() => report(1, "stopped before any work began")
-      Problem(problem) => report(1, "can't begin on {options.table}: {problem}")
+      Problem(problem) => report(1, "can't begin on {table}: {problem}")
       CantSave(e) =>
         report(1, "can't save the checkpoint, so a restart may repeat some work: {e.reason}")
     }
@@ -213,14 +225,56 @@ fn run(options: Options) -> u8 {
   report_status(status)
 }
 
+fn print_place(table: Str, place: Place) {
+  how_far = if place.checkpoint() is :complete { "complete" } else { place.reached.describe() }
+  Console.print(printf.replace_control_chars("{table}: {how_far}"))
+  for key in place.set_aside.keys().sorted() {
+    Console.print(printf.replace_control_chars("key {key}: {place.set_aside[key]}"))
+  }
+}
+
+fn show_status(folder: cli.File) -> u8 {
+  claim never uses network
+  claim never uses files except [files.read]
+
+  saved = checkpoints.look_in(folder.path()) catch failure {
+    return match failure {
+      io.Error(e) => report(2, "can't read the checkpoint: {e}")
+      Unusable(why) => report(2, "can't use the state in {folder.text()}: {why}")
+    }
+  }
+
+  (job, place) = saved else return report(2, "there's no checkpoint in {folder.text()}")
+  print_place(job.table, place)
+  0
+}
+
+// The arguments are counted, since Options can't tell a default from the same value typed out.
+fn is_status_alone() -> Bool {
+  arguments = Env.args()
+  arguments.size == 1 or (arguments.size == 2 and arguments[0] == "--status")
+}
+
 fn main() -> u8 {
   // The run gets the options that were typed, and succeeds only if the backfill is complete.
-  claim before backfill(options) { cli.read<Options> returned options }
-  claim if result == 0 {
-    any backfill(_) returned status { status.place.checkpoint() is :complete }
+  claim before backfill(options, _, _, _) { cli.read<Options> returned options }
+  claim if result == 0 and not show_status called {
+    any backfill(_, _, _, _) returned status { status.place.checkpoint() is :complete }
+  }
+
+  // --status is all that's done if it's given, and it's never done otherwise.
+  claim every cli.read<Options> returned options {
+    if options.status is none { show_status never called } else { backfill never called }
   }
 
   options = cli.read<Options>("backfill", reject_repeats: true) catch e { return cli.report(e) }
+  if options.status is some(folder) {
+    if not is_status_alone() {
+      return report_misuse("--status takes no table and no other option")
+    }
+
+    return show_status(folder)
+  }
 
   // This is long enough for the running statements to end or be canceled, and for the last save.
   grace = options.timeout + 10s + runner.save_timeout

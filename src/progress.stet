@@ -32,6 +32,10 @@ pub spec fn Reached.is_beyond(self, key: Int) -> Bool {
   self is :end or (self is :key(first) and key < first)
 }
 
+pub fn Reached.describe(self) -> LogLine {
+  if self is :key(key) { "reached key {key}" } else { "reached the end" }
+}
+
 // How far a job has got, and the keys that it has to come back for, each with its reason.
 pub data Place { reached: Reached, set_aside: Map<Int, Text> = Map() }
 
