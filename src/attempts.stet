@@ -16,6 +16,7 @@ pub data Attempt {
   failures: Size = 0,        // of the earlier attempts to measure or update these same keys
   split_failures: Size = 0,  // since their update last timed out
   only_key: Int? = none,     // the key that all of their rows had, when a split was last tried
+  is_listed: Bool = false,   // whether it's one key, which an earlier run set aside
   not_before: MonotonicTime = MonotonicTime.distant_past(),
 }
 
@@ -25,7 +26,7 @@ pub fn Attempt.is_used_up(self, max_attempts: Int) -> Bool {
 
 // Where the operator should look, if the run gives up on this.
 pub fn Attempt.keys_to_blame(self) -> Range {
-  if @only_key is some(key) { Range { first: key, last: key } } else { @keys }
+  if @only_key is some(key) { Range.of_key(key) } else { @keys }
 }
 
 // After `timed_out` or `unavailable`, an update may or may not have been made. `rejected` means
@@ -51,6 +52,20 @@ pub type Outcome =
 
 pub spec fn covers(attempts: [Attempt], key: Int) -> Bool {
   attempts.any(attempt => attempt.keys.has(key))
+}
+
+// Returns the problem that this attempt's one key can be set aside for, if it has come to that.
+pub fn Attempt.reason_to_set_aside(self, outcome: Outcome, max_attempts: Int) -> Problem? {
+  problem = match outcome {
+    :failed(problem) if @is_listed => problem
+    else => return none
+  }
+
+  match problem {
+    :bad_data(_) => problem
+    :timed_out if @failures + 1 >= max_attempts => problem
+    :timed_out | :unavailable(_) | :rejected(_) => none
+  }
 }
 
 fn retry_time(failures: Size, now: MonotonicTime) -> MonotonicTime {

@@ -26,6 +26,7 @@ pub port Rows {
   begin_update(keys: Range, now: MonotonicTime) -> takes(Duration) | refused | down
   end_update(keys: Range, is_committed: Bool)
   lowest_unfilled() -> Int?
+  unfilled() -> List<Int>
 }
 
 pub TableState is Rows {
@@ -48,6 +49,8 @@ pub TableState is Rows {
   }
 
   fn lowest_unfilled(self) -> Int? { @keys.first_where(key => not @filled.has(key)) }
+
+  fn unfilled(self) -> List<Int> { @keys.filter(key => not @filled.has(key)) }
 }
 
 pub data FakeTable {}
@@ -130,6 +133,11 @@ pub FakeCheckpoints is Checkpoints {
     // In every test, no checkpoint may pass a row that the table hasn't filled in.
     if Rows.lowest_unfilled() is some(key) {
       expect place.checkpoint() is :resume_at(start) and start <= key
+    }
+
+    // Nor may the job go past one without listing it.
+    for key in Rows.unfilled() {
+      expect place.set_aside.has(key) or (place.reached is :key(start) and start <= key)
     }
 
     if @is_full or sim.should_fail("save") { return :failed("the disk is full") }

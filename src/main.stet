@@ -185,18 +185,29 @@ fn report(exit_code: u8, message: Str) -> u8 {
 fn report_status(status: Status) -> u8 {
   claim (result == 0) == (status.place.checkpoint() is :complete)
 
-  :resume_at(key) = status.place.checkpoint() else {
-    Console.print("complete: {status.rows_updated.with_noun("row", "rows")} updated")
+  rows = status.rows_updated.with_noun("row", "rows")
+  if status.place.checkpoint() is :complete {
+    Console.print("complete: {rows} updated")
     return 0
   }
 
-  why: Text = match status.stop else panic("an unfinished run has a reason to stop") {
+  stop = status.stop else {
+    if status.place.reached is not :end { panic("an unfinished run has a reason to stop") }
+    keys = status.place.set_aside.size.with_noun("key", "keys")
+    Console.print("incomplete: {rows} updated, {keys} set aside")
+    return 3
+  }
+
+  why: Text = match stop {
     :asked => "stopped"
     :gave_up(keys, problem) => "gave up on {keys}: {problem}"
     :cant_save(reason) => "stopped after a failed save: {reason}"
   }
 
-  report(1, "{why}. Run the same command to resume at key {key}.")
+  report(1, match status.place.reached {
+    :key(key) => "{why}. Run the same command to resume at key {key}."
+    :end => "{why}. Run the same command to try the keys that are set aside."
+  })
 }
 
 fn report_misuse(message: LogLine) -> u8 { cli.report(cli.invalid("backfill", message)) }
@@ -282,6 +293,7 @@ fn main() -> u8 {
     sockets.until_signal([:int, :term, :hup], grace, () => run(options))
   }
 
-  if exit_code != 0 and received is some(signal) { Signals.exit_with_signal(signal) }
+  // A run that has tried everything wasn't cut short by the signal.
+  if exit_code is not 0 | 3 and received is some(signal) { Signals.exit_with_signal(signal) }
   exit_code
 }

@@ -1,10 +1,11 @@
-// Which keys are finished, and so where a restart has to begin. This knows nothing of workers or
-// retries, so a mistake in scheduling can hold the checkpoint back but can't move it forward.
+// Which keys are finished or set aside, and so what a restart has to do. This knows nothing of
+// workers or retries, so a mistake in scheduling can hold the checkpoint back but can't move it
+// forward.
 import ./ranges { Range }
 
 pub type Checkpoint = resume_at(Int) | complete
 
-// Whether a restart from this checkpoint would leave the key alone.
+// Whether the checkpoint says that this key is done with.
 pub fn Checkpoint.has_passed(self, key: Int) -> Bool {
   claim result == (self is :complete or (self is :resume_at(first) and key < first))
 
@@ -14,22 +15,22 @@ pub fn Checkpoint.has_passed(self, key: Int) -> Bool {
   }
 }
 
-// Returns the part of a table's keys that a restart has to cover, or none if there's nothing to do.
-pub fn Checkpoint.keys_left(self, table_keys: Range) -> Range? {
-  claim every key: Int {
-    (result is some(left) and left.has(key)) == (table_keys.has(key) and not @has_passed(key))
-  }
-
-  :resume_at(start) = self else return none
-  if start > table_keys.last { return none }
-  Range { first: max(start, table_keys.first), last: table_keys.last }
-}
-
 // The lowest key that's neither finished nor set aside.
 pub type Reached = key(Int) | end
 
 pub spec fn Reached.is_beyond(self, key: Int) -> Bool {
   self is :end or (self is :key(first) and key < first)
+}
+
+// Returns the part of a table's keys that a restart has to go through, or none if there's none.
+pub fn Reached.keys_left(self, table_keys: Range) -> Range? {
+  claim every key: Int {
+    (result is some(left) and left.has(key)) == (table_keys.has(key) and not @is_beyond(key))
+  }
+
+  :key(start) = self else return none
+  if start > table_keys.last { return none }
+  Range { first: max(start, table_keys.first), last: table_keys.last }
 }
 
 pub fn Reached.describe(self) -> LogLine {
@@ -55,47 +56,88 @@ pub fn Place.checkpoint(self) -> Checkpoint {
 
 // Only the gaps are kept, so this stays small however far the work gets ahead of a stuck range.
 pub type Progress {
-  pub readonly keys: Range,  // all that this run set out to do
-  unfinished: List<Range>,
+  pub readonly keys: Range?,              // all that this run set out to do,
+  pub readonly listed_before: List<Int>,  // along with these
+  pub readonly set_aside: Map<Int, Text>,
+  pub readonly pending: List<Range>,  // neither finished nor set aside
   finished: ProofOnly<List<Range>> = proof_only([]),
 }
+  // Until a key is finished, it's either pending or listed, and never both.
   claim every key: Int {
-    @is_unfinished(key) == (@keys.has(key) and not @was_finished(key))
+    (@is_pending(key) or @set_aside.has(key)) == (@is_in_run(key) and not @was_finished(key))
+      and not (@is_pending(key) and @set_aside.has(key))
   }
 
-pub spec fn Progress.is_unfinished(self, key: Int) -> Bool {
-  @unfinished.any(range => range.has(key))
+pub spec fn Progress.is_in_run(self, key: Int) -> Bool {
+  (@keys is some(keys) and keys.has(key)) or @listed_before.has(key)
 }
+
+pub spec fn Progress.is_pending(self, key: Int) -> Bool { @pending.any(range => range.has(key)) }
 
 // Whether the key was in a range that has been passed to `finish`.
 pub spec fn Progress.was_finished(self, key: Int) -> Bool { @finished.any(range => range.has(key)) }
 
-pub fn Progress.new(keys: Range) -> Progress {
-  claim result.keys == keys
-  claim every key: Int { not result.was_finished(key) }
+fn without(ranges: [Range], removed: Range) -> List<Range> {
+  claim every key: Int {
+    result.any(range => range.has(key))
+      == (ranges.any(range => range.has(key)) and not removed.has(key))
+  }
 
-  Progress { keys, unfinished: [keys] }
+  ranges.flat_map(range => range.without(removed))
+}
+
+// A listed key may lie among `keys`, if it was set aside while a lower range was still open.
+pub fn Progress.new(keys: Range?, set_aside: Map<Int, Text>) -> Progress {
+  claim result.keys == keys and identical(result.set_aside, set_aside)
+  claim every key: Int {
+    result.listed_before.has(key) == set_aside.has(key) and not result.was_finished(key)
+  }
+
+  listed_before = set_aside.keys()
+  var pending: List<Range> = if keys is some(range) { [range] } else { [] }
+  for key in listed_before { pending = without(pending, Range.of_key(key)) }
+  Progress { keys, listed_before, set_aside, pending }
 }
 
 pub fn Progress.finish(edit self, done: Range) {
-  claim @keys == old @keys
+  claim @keys == old @keys and @listed_before == old @listed_before
   claim every key: Int {
     @was_finished(key) == ((old self).was_finished(key) or done.has(key))
+      and @set_aside.has(key) == ((old @set_aside).has(key) and not done.has(key))
   }
 
-  @unfinished = @unfinished.flat_map(range => range.without(done))
+  @pending = without(@pending, done)
+  @set_aside.retain((key, _) => not done.has(key))
   @finished = proof_only(@finished + [done])
 }
 
+// Puts a key on the list, or gives one that's there its latest reason.
+pub fn Progress.put_on_list(edit self, key: Int, reason: Str) {
+  require @set_aside.has(key) or @pending.any(range => range.has(key))
+  claim identical(self, Progress { ..old self, set_aside: @set_aside, pending: @pending })
+  claim every other: Int {
+    @set_aside.has(other) == ((old @set_aside).has(other) or other == key)
+  }
+
+  @pending = without(@pending, Range.of_key(key))
+  @set_aside[key] = reason
+}
+
 pub fn Progress.place(self) -> Place {
-  // A restart skips no key that's still to be done.
+  // Each key that the job has gone past is either finished or listed.
+  claim identical(result.set_aside, @set_aside)
   claim every key: Int {
-    if @keys.has(key) and result.reached.is_beyond(key) { @was_finished(key) }
+    if @is_in_run(key) and result.reached.is_beyond(key) {
+      @was_finished(key) or result.set_aside.has(key)
+    }
   }
 
   // It's also as far along as it can be.
-  claim if result.reached is :key(key) { @keys.has(key) and not @was_finished(key) }
+  claim if result.reached is :key(key) {
+    @is_in_run(key) and not @was_finished(key) and not @set_aside.has(key)
+  }
 
-  lowest = @unfinished.min_by(range => range.first)
-  Place { reached: if lowest is some(range) { :key(range.first) } else { :end } }
+  lowest = @pending.min_by(range => range.first)
+  reached: Reached = if lowest is some(range) { :key(range.first) } else { :end }
+  Place { reached, set_aside: @set_aside }
 }

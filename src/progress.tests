@@ -1,7 +1,7 @@
 fn range(first: Int, last: Int) -> Range { Range { first, last } }
 
 test "the checkpoint waits for the earliest range, and then jumps over the later ones" {
-  var progress = Progress.new(range(1, 40))
+  var progress = Progress.new(range(1, 40), Map())
   progress.finish(range(11, 20))
   progress.finish(range(21, 30))
   expect progress.place().checkpoint() == :resume_at(1)
@@ -14,17 +14,17 @@ test "the checkpoint waits for the earliest range, and then jumps over the later
 }
 
 test "work beyond a stuck key takes no more memory" {
-  var progress = Progress.new(range(0, 10_000))
+  var progress = Progress.new(range(0, 10_000), Map())
   for key in 1..10_000 { progress.finish(range(key, key)) }
-  expect progress.unfinished == [range(0, 0), range(10_000, 10_000)]
+  expect progress.pending == [range(0, 0), range(10_000, 10_000)]
 }
 
-test "a restart begins at the checkpoint's own key" {
-  expect Checkpoint.resume_at(5).keys_left(range(1, 9)) == range(5, 9)
-  expect Checkpoint.resume_at(9).keys_left(range(1, 9)) == range(9, 9)
-  expect Checkpoint.resume_at(-5).keys_left(range(1, 9)) == range(1, 9)
-  expect Checkpoint.resume_at(10).keys_left(range(1, 9)) is none
-  expect Checkpoint.complete.keys_left(range(1, 9)) is none
+test "a restart begins at the very key that was reached" {
+  expect Reached.key(5).keys_left(range(1, 9)) == range(5, 9)
+  expect Reached.key(9).keys_left(range(1, 9)) == range(9, 9)
+  expect Reached.key(-5).keys_left(range(1, 9)) == range(1, 9)
+  expect Reached.key(10).keys_left(range(1, 9)) is none
+  expect Reached.end.keys_left(range(1, 9)) is none
 }
 
 type SmallKey = Int where 0 <= it < 8
@@ -32,7 +32,7 @@ type SmallKey = Int where 0 <= it < 8
 test "the checkpoint is the first key that isn't ticked off" (
   finished: List<(SmallKey, SmallKey)>,
 ) {
-  var progress = Progress.new(range(0, 7)), is_done = [false; 8]
+  var progress = Progress.new(range(0, 7), Map()), is_done = [false; 8]
   for (a, b) in finished {
     progress.finish(range(min(a, b), max(a, b)))
     for key in min(a, b)..=max(a, b) { is_done[key] = true }
@@ -51,4 +51,17 @@ test "the checkpoint is the lowest of the listed keys and the key reached" {
   expect Place { reached: :end, set_aside }.checkpoint() == :resume_at(5)
   expect Place { reached: :key(7), set_aside }.checkpoint() == :resume_at(5)
   expect Place { reached: :key(3), set_aside }.checkpoint() == :resume_at(3)
+}
+
+test "the key reached skips the listed keys, which stay listed until they're finished" {
+  var progress = Progress.new(range(10, 20), Map.of_pairs([(3, "a"), (12, "b")]))
+  progress.finish(range(10, 10))
+  progress.put_on_list(11, "c")
+  progress.put_on_list(3, "d")
+  expect progress.place()
+    == Place { reached: :key(13), set_aside: Map.of_pairs([(3, "d"), (11, "c"), (12, "b")]) }
+
+  progress.finish(range(12, 20))
+  progress.finish(range(3, 3))
+  expect progress.place() == Place { reached: :end, set_aside: Map.of_pairs([(11, "c")]) }
 }

@@ -3,6 +3,8 @@
 // Both ends are included, so that a range can hold the highest key that a table can have.
 pub data Range { first: Int, last: Int } where first <= last
 
+pub fn Range.of_key(key: Int) -> Range { Range { first: key, last: key } }
+
 pub fn Range.has(self, key: Int) -> Bool {
   claim result == (@first <= key and key <= @last)
 

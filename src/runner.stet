@@ -5,7 +5,7 @@ import tasks
 import ./attempts { Attempt, Outcome, Problem }
 import ./checkpoints { Checkpoints }
 import ./database { Replicas, Table }
-import ./progress { Place }
+import ./progress { Place, Progress }
 import ./ranges { Range }
 import ./schedule { Count, Schedule, Status, Step }
 import ./throttle { Throttle }
@@ -43,7 +43,7 @@ fn next_step() -> Step uses Clock, Board {
   Board.next_step(Clock.monotonic())
 }
 
-fn record_outcome(attempt: Attempt, outcome: Outcome) uses Clock, Board {
+fn record_outcome(attempt: Attempt, outcome: Outcome) -> Problem? uses Clock, Board {
   claim before Board.record_outcome(_, _, now) { last Clock.monotonic returned now }
   claim Board.record_outcome.calls.size == 1 and Board.record_outcome(attempt, outcome) called
 
@@ -127,12 +127,16 @@ fn work(settings: Settings) {
       :wait(time) => wait_for_change(time)
       :start(attempt) => {
         outcome = perform(attempt, settings)
-        record_outcome(attempt, outcome)
+        set_aside_for = record_outcome(attempt, outcome)
         board_changed.wake_all()
         if outcome is :failed(problem) {
           Log.line(
             "couldn't {attempt.action} {attempt.keys}: {system.unquoted_line(problem.text())}"
           )
+        }
+
+        if set_aside_for is some(problem) {
+          Log.line("set aside {attempt.keys}: {system.unquoted_line(problem.text())}")
         }
       }
     }
@@ -295,11 +299,17 @@ fn keep_saving() {
   }
 }
 
-fn log_progress(keys: Range) {
+fn log_progress(keys: Range?) {
   while rest(progress_interval) {
     status = Board.status()
-    if status.place.checkpoint() is :resume_at(key) {
-      Log.line("{status.rows_updated} rows updated, checkpoint at key {key} of {keys.last}")
+    place = status.place
+    :resume_at(key) = place.checkpoint() else continue
+    of_last: LogLine = if keys is some(range) { " of {range.last}" } else { "" }
+    line: LogLine = "{status.rows_updated} rows updated, checkpoint at key {key}{of_last}"
+    if place.set_aside.is_empty() {
+      Log.line(line)
+    } else {
+      Log.line("{line}, {place.reached.describe()}, {place.set_aside.size} set aside")
     }
   }
 }
@@ -310,7 +320,7 @@ fn wind_down_when_canceled() {
   board_changed.wake_all()
 }
 
-fn run_tasks(keys: Range, settings: Settings) -> Status {
+fn run_tasks(keys: Range?, settings: Settings) -> Status {
   // What's saved always comes from the schedule, and a result is never ahead of what's saved.
   claim before save(place) {
     any Board.status returned status { status.place == place }
@@ -356,8 +366,8 @@ fn run_tasks(keys: Range, settings: Settings) -> Status {
   status
 }
 
-spec fn is_new_schedule(schedule: Schedule, keys: Range, settings: Settings) -> Bool {
-  schedule.progress.keys == keys
+spec fn is_new_schedule(schedule: Schedule, progress: Progress, settings: Settings) -> Bool {
+  identical(schedule.progress, progress)
     and schedule.workers == settings.workers
     and schedule.max_attempts == settings.max_attempts
     and schedule.throttle.max_lag == settings.max_lag
@@ -366,12 +376,13 @@ spec fn is_new_schedule(schedule: Schedule, keys: Range, settings: Settings) -> 
     and schedule.throttle.reports.all(report => report is none)
 }
 
-fn run(keys: Range, settings: Settings) -> Status {
+fn run(keys: Range?, settings: Settings, listed: Map<Int, Text> = Map()) -> Status {
   // There's one schedule. It has all these keys, the operator's limits, and a place for each
   // replica that's still waiting for its first answer.
   claim Schedule.new.calls.size <= 1
   claim before run_tasks(_, _) {
-    last Schedule.new returned schedule and is_new_schedule(schedule, keys, settings)
+    last Schedule.new returned schedule
+      and is_new_schedule(schedule, Progress.new(keys, listed), settings)
   }
 
   // Only the tasks change it, and the result is theirs.
@@ -385,7 +396,8 @@ fn run(keys: Range, settings: Settings) -> Status {
   // A report lasts until the next one is overdue.
   report_lifetime = settings.lag_interval + settings.lag_timeout
   throttle = Throttle.new(settings.replicas.size, settings.max_lag, report_lifetime)
-  with Board = Schedule.new(keys, settings.workers, settings.max_attempts, throttle) {
+  with Board =
+      Schedule.new(Progress.new(keys, listed), settings.workers, settings.max_attempts, throttle) {
     run_tasks(keys, settings)
   }
 }
@@ -405,8 +417,12 @@ fn key_bounds(timeout: Duration) -> Range? {
 
 // Whether the key lies within the table's bounds, and an earlier run hasn't got past it.
 spec fn is_left(key: Int, bounds: Range?, saved: Place?) -> Bool {
-  is_passed = saved is some(place) and place.checkpoint().has_passed(key)
+  is_passed = saved is some(place) and place.reached.is_beyond(key)
   bounds is some(table_keys) and table_keys.first <= key <= table_keys.last and not is_passed
+}
+
+spec fn is_listed(key: Int, saved: Place?) -> Bool {
+  saved is some(place) and place.set_aside.has(key)
 }
 
 fn complete_without_work() -> Status {
@@ -419,19 +435,22 @@ fn complete_without_work() -> Status {
   Status { place, rows_updated: 0, stop: none }
 }
 
-// Updates the rows that the saved checkpoint hasn't passed, or all of them if there's none, and
-// saves how far it got. Canceling the calling task tells it to stop.
+// Updates the rows that the saved place has listed or hasn't reached, or all of them if there's
+// none, and saves how far it got. Canceling the calling task tells it to stop.
 pub fn backfill(saved: Place?, settings: Settings) -> Status {
   // A run is given all the keys that are left and no others, and the caller's own settings.
-  claim before run(keys, given) {
-    given == settings
-      and last key_bounds returned bounds
-      and every key: Int { keys.has(key) == is_left(key, bounds, saved) }
+  claim before run(keys, given, listed) {
+    given == settings and last key_bounds returned bounds and every key: Int {
+      (keys is some(range) and range.has(key)) == is_left(key, bounds, saved)
+        and listed.has(key) == is_listed(key, saved)
+    }
   }
 
   // Only a run saves a checkpoint or gives a result, unless there's nothing left for one to do.
   claim before complete_without_work() {
-    last key_bounds returned bounds and every key: Int { not is_left(key, bounds, saved) }
+    last key_bounds returned bounds and every key: Int {
+      not is_left(key, bounds, saved) and not is_listed(key, saved)
+    }
   }
 
   claim never uses Checkpoints except [run, complete_without_work]
@@ -441,11 +460,19 @@ pub fn backfill(saved: Place?, settings: Settings) -> Status {
   claim run.calls.size <= 1
   claim never uses Table except [Table.key_bounds, run]
 
-  start = (saved else Place { reached: :key(Int.min_value()) }).checkpoint()
-  if key_bounds(settings.timeout) is some(bounds) and start.keys_left(bounds) is some(keys) {
-    Log.line("updating {keys}")
-    return run(keys, settings)
+  start = saved else Place { reached: :key(Int.min_value()) }
+  keys = if key_bounds(settings.timeout) is some(bounds) {
+    start.reached.keys_left(bounds)
+  } else {
+    none
   }
 
-  complete_without_work()
+  if keys is none and start.set_aside.is_empty() { return complete_without_work() }
+
+  if not start.set_aside.is_empty() {
+    Log.line("trying the keys that were set aside, {start.set_aside.size} in all")
+  }
+
+  if keys is some(range) { Log.line("updating {range}") }
+  run(keys, settings, start.set_aside)
 }

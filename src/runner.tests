@@ -1,4 +1,5 @@
 import sim
+import ./progress { Reached }
 import ./ranges { Middle }
 import ./fakes {
   FakeCheckpoints, FakeReplicas, FakeTable, Health, ReplicaHealth, ReplicaStates, Rows, TableState,
@@ -517,4 +518,89 @@ test "a slow range is split as evenly as its rows allow" (groups: Groups, worker
 // How many more of these rows one side of a cut after `end` has than the other.
 fn unevenness(rows: [Int], end: Int) -> Int {
   (rows.count(key => key <= end) - rows.count(key => key > end)).abs()
+}
+
+const refusal = "a constraint is violated"
+
+fn listing(reached: Reached, keys: [Int], reason: Str = refusal) -> Place {
+  Place { reached, set_aside: Map.of(keys, key => (key, "{reason}")) }
+}
+
+// Leaves the table and the saved place as an earlier run would have.
+fn left_off_at(reached: Reached, listed: [Int]) -> Place {
+  place = listing(reached, listed, "an old reason")
+  done = Rows.keys.filter(
+    key => not listed.has(key) and (reached is :end or (reached is :key(start) and key < start))
+  )
+  Rows.filled.extend(done)
+  Checkpoints.saved = place
+  place
+}
+
+fn updates_tried() -> List<(Int, Int)> {
+  Rows.updates.map(update => (update.keys.first, update.keys.last))
+}
+
+test "a restart tries the listed keys first, and then only the others from the key reached" {
+  saved = left_off_at(:key(81), [85, 7, 100])
+  expect backfill(saved, Settings { ..usual, workers: 1 })
+    == Status { place: complete, rows_updated: 21, stop: none }
+  expect updates_tried() == [(7, 7), (85, 85), (100, 100), (81, 84), (86, 95), (96, 99)]
+}
+
+test "a job that had reached the end only tries its listed keys, even if the table has grown" {
+  saved = left_off_at(:end, [7])
+  Rows.keys.push(101)
+  Rows.filled.add(101)  // It's the application's to fill in.
+  expect backfill(saved, usual) == Status { place: complete, rows_updated: 1, stop: none }
+  expect updates_tried() == [(7, 7)]
+}
+
+test "a listed key that has lost its row leaves the list, even if the table is now empty" {
+  saved = left_off_at(each(Reached.end, :key(100)), [1, 50])
+  Rows.keys = each<List<Int>>([], [20])
+  expect backfill(saved, usual) == Status { place: complete, rows_updated: 0, stop: none }
+}
+
+test "a listed key that fails again stays with its latest reason, and the run goes on"
+    with Log = system.FakeLog {} {
+  saved = left_off_at(:key(51), [7, 20, 60, 70])
+  Rows.refused.extend([7, 60])
+  Rows.locked.add(70)
+  set_aside = Map<Int, Text>.of_pairs([(7, refusal), (60, refusal), (70, "timed out")])
+  expect backfill(saved, Settings { ..usual, workers: each(1, 3) })
+    == Status { place: Place { reached: :end, set_aside }, rows_updated: 49, stop: none }
+  expect [7, 60, 70].map(key => updates_tried().count(keys => keys == (key, key))) == [1, 1, 4]
+  expect Log.lines.has("set aside key 60: {refusal}")
+    and Log.lines.has("set aside key 70: timed out")
+}
+
+test "any other failure of a listed key ends the run, and leaves it listed as it was" {
+  saved = left_off_at(:end, [7])
+  (problem, tries) = each((Problem.rejected("no"), 1), (Problem.unavailable("down"), 4))
+  for _ in 0..tries { Table.update.answer_next(:failed(problem)) }
+  expect backfill(saved, usual)
+    == Status { place: saved, rows_updated: 0, stop: :gave_up(Range.of_key(7), problem) }
+}
+
+test "listed keys wait for lag, and aren't tried after a stop" with Log = system.FakeLog {} {
+  (reached, news) = each(
+    (Reached.end, "checkpoint at key 7, reached the end"),
+    (Reached.key(51), "checkpoint at key 7 of 100, reached key 51"),
+  )
+  saved = left_off_at(reached, [7, 9])
+  ReplicaHealth.states[0] = :behind(1h)
+  expect tasks.cancel_when(() => backfill(saved, usual), () => sim.sleep(15s))
+    == Status { place: saved, rows_updated: 0, stop: :asked }
+  expect Rows.updates.is_empty() and Checkpoints.saved == saved
+  expect Log.lines.has("0 rows updated, {news}, 2 set aside")
+}
+
+test "a stop during the last listed key's last try has cut nothing short" {
+  saved = left_off_at(:end, [7])
+  Rows.locked.add(7)
+  expect tasks.cancel_when(
+    () => backfill(saved, Settings { ..usual, max_attempts: 1 }),
+    () => sim.sleep(500ms),
+  ) == Status { place: listing(:end, [7], "timed out"), rows_updated: 0, stop: none }
 }

@@ -22,14 +22,16 @@ pub type Schedule {
   pub readonly stop: Stop? = none,
   pub readonly rows_updated: Int = 0,
 }
-  // No key is forgotten: until it's finished, it's either being worked on or waiting for a worker.
+  // No key is forgotten: until it's finished or set aside, it's being worked on or waiting for a
+  // worker.
   claim every key: Int {
-    if @progress.is_unfinished(key) { covers(@waiting, key) or covers(@running, key) }
+    if @progress.is_pending(key) { covers(@waiting, key) or covers(@running, key) }
   }
 
   // A run keeps the keys, the replicas and the limits that it began with.
   claim every method {
     @progress.keys == old @progress.keys
+      and @progress.listed_before == old @progress.listed_before
       and @workers == old @workers
       and @max_attempts == old @max_attempts
       and @throttle.max_lag == old @throttle.max_lag
@@ -45,29 +47,33 @@ pub type Schedule {
   }
 
 pub fn Schedule.new(
-  keys: Range,
+  take progress: Progress,
   workers: Count,
   max_attempts: Count,
   take throttle: Throttle,
 ) -> Schedule {
-  claim result.progress.keys == keys and identical(result.throttle, old throttle)
+  claim identical(result.progress, old progress) and identical(result.throttle, old throttle)
   claim result.workers == workers and result.max_attempts == max_attempts and result.stop is none
-  claim every key: Int { not result.progress.was_finished(key) }
 
-  Schedule {
-    workers,
-    max_attempts,
-    progress: Progress.new(keys),
-    throttle,
-    waiting: [Attempt { action: :measure, keys }],
+  // Each listed key is to be tried by itself, with all of its attempts.
+  claim every key, _ in result.progress.set_aside {
+    result.waiting.has(Attempt { action: :update, keys: Range.of_key(key), is_listed: true })
   }
+
+  listed = progress.set_aside.keys().sorted()
+  waiting = listed.map(key => Attempt { action: :update, keys: Range.of_key(key), is_listed: true })
+    + progress.pending.map(keys => Attempt { action: :measure, keys })
+  Schedule { workers, max_attempts, progress, throttle, waiting }
 }
 
+fn Schedule.has_tried_everything(self) -> Bool { @waiting.is_empty() and @running.is_empty() }
+
 // A range that's waiting for a retry keeps its place among the workers. Otherwise, while updates
-// fail quickly, the whole table would be divided up and held in memory.
-fn Schedule.is_ready(self, attempt: Attempt, now: MonotonicTime) -> Bool {
-  attempt.not_before <= now
-    and (attempt.action is not :measure or @waiting.size + @running.size <= @workers)
+// fail quickly, the whole table would be divided up and held in memory. Listed keys can leave
+// several stretches to measure, which take turns so that the lowest goes first.
+fn Schedule.can_measure(self) -> Bool {
+  @running.size + @waiting.count(attempt => attempt.action is not :measure) < @workers
+    and @running.all(attempt => attempt.action is not :measure)
 }
 
 fn Schedule.time_to_next_retry(self, now: MonotonicTime) -> Duration {
@@ -87,23 +93,31 @@ pub fn Schedule.next_step(edit self, now: MonotonicTime) -> Step {
     }
   }
 
-  // A worker is only sent away if the run is stopping or every key is finished.
+  // A worker is only sent away if the run is stopping or every key is finished or listed.
   claim if result is :exit and @stop is none {
-    every key: Int {
-      if @progress.keys.has(key) { @progress.was_finished(key) }
+    @waiting.is_empty() and @running.is_empty() and every key: Int {
+      if @progress.is_in_run(key) { @progress.was_finished(key) or @progress.set_aside.has(key) }
     }
   }
 
-  if @stop is not none or (@waiting.is_empty() and @running.is_empty()) { return :exit }
+  if @stop is not none or @has_tried_everything() { return :exit }
   if not @throttle.allows_work(now) { return :wait(forever) }
-  at = @waiting.find_where(attempt => @is_ready(attempt, now))
-    else return :wait(@time_to_next_retry(now))
+  can_measure = @can_measure()
+  at = @waiting.find_where(
+    next => next.not_before <= now and (can_measure or next.action is not :measure)
+  ) else return :wait(@time_to_next_retry(now))
   attempt = @waiting.remove(at)
   @running.push(attempt)
   :start(attempt)
 }
 
-pub fn Schedule.record_outcome(edit self, attempt: Attempt, outcome: Outcome, now: MonotonicTime) {
+// Returns the reason, if this sets the attempt's key aside.
+pub fn Schedule.record_outcome(
+  edit self,
+  attempt: Attempt,
+  outcome: Outcome,
+  now: MonotonicTime,
+) -> Problem? {
   require if outcome is :measured(batch_end) { attempt.keys.has(batch_end) }
 
   // Only a confirmed update finishes a key.
@@ -112,16 +126,25 @@ pub fn Schedule.record_outcome(edit self, attempt: Attempt, outcome: Outcome, no
       == ((old @progress).was_finished(key) or (outcome is :updated(_) and attempt.keys.has(key)))
   }
 
-  claim every next in attempt.follow_ups(outcome, now) { @waiting.has(next) }
+  claim if result is none {
+    every next in attempt.follow_ups(outcome, now) { @waiting.has(next) }
+  }
 
   at = @running.find(attempt) else panic("only an attempt that was started can end")
+  if attempt.reason_to_set_aside(outcome, @max_attempts) is some(problem) {
+    @progress.put_on_list(attempt.keys.first, problem.text())
+    _ = @running.remove(at)
+    return problem
+  }
+
   follow_ups = attempt.follow_ups(outcome, now)
   _ = @running.remove(at)
   @waiting.extend(follow_ups)
 
   // Until a split has been tried, it isn't known whether a timeout has used up a range's attempts.
-  // Of the rest, the lowest keys hold the checkpoint back the most.
-  @waiting.sort_by(next => (next.action is not :split, next.keys.first))
+  // Of the rest, listed keys go first, and then the lowest, which hold the checkpoint back the
+  // most.
+  @waiting.sort_by(next => (next.action is not :split, not next.is_listed, next.keys.first))
 
   used_up = follow_ups.first_where(next => next.is_used_up(@max_attempts))
   match outcome {
@@ -140,6 +163,8 @@ pub fn Schedule.record_outcome(edit self, attempt: Attempt, outcome: Outcome, no
       @wind_down(:gave_up(attempt.keys_to_blame(), problem))
     }
   }
+
+  none
 }
 
 // Returns whether the replica now counts as lagging.
@@ -172,15 +197,17 @@ pub fn Schedule.wind_down(edit self, take reason: Stop) {
   if @stop is none { @stop = reason }
 }
 
+// `stop` is none once everything has been tried, since a stop has then cut nothing short.
 pub data Status { place: Place, rows_updated: Int, stop: Stop? }
 
 pub fn Schedule.status(self) -> Status {
   claim result.place == @progress.place()
   claim every key: Int {
-    if @progress.keys.has(key) and result.place.checkpoint().has_passed(key) {
+    if @progress.is_in_run(key) and result.place.checkpoint().has_passed(key) {
       @progress.was_finished(key)
     }
   }
 
-  Status { place: @progress.place(), rows_updated: @rows_updated, stop: @stop }
+  stop = if @has_tried_everything() { none } else { @stop }
+  Status { place: @progress.place(), rows_updated: @rows_updated, stop }
 }

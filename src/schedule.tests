@@ -5,7 +5,12 @@ import ./ranges { Middle }
 fn keys(first: Int, last: Int) -> Range { Range { first, last } }
 
 fn new_schedule(workers: Count, replica_count: Size = 0) -> Schedule {
-  Schedule.new(keys(1, 100), workers, max_attempts: 3, Throttle.new(replica_count, 5s, 3s))
+  Schedule.new(
+    Progress.new(keys(1, 100), Map()),
+    workers,
+    max_attempts: 3,
+    Throttle.new(replica_count, 5s, 3s),
+  )
 }
 
 // Takes the next step, which has to be this one.
@@ -17,14 +22,14 @@ fn Schedule.start(edit self, action: Action, expected: Range, now: MonotonicTime
 
 // Measures a batch, and starts its update.
 fn Schedule.start_batch(edit self, batch: Range, now: MonotonicTime) -> Attempt {
-  @record_outcome(@start(:measure, keys(batch.first, 100), now), :measured(batch.last), now)
+  _ = @record_outcome(@start(:measure, keys(batch.first, 100), now), :measured(batch.last), now)
   @start(:update, batch, now)
 }
 
 // Starts the split of keys 1 to 10, and finds a row for each.
 fn Schedule.split_first_batch(edit self, now: MonotonicTime) {
   middle = Middle { key: 5, rows_below: 4, rows_above: 5 }
-  @record_outcome(@start(:split, keys(1, 10), now), :found_middle(middle), now)
+  _ = @record_outcome(@start(:split, keys(1, 10), now), :found_middle(middle), now)
 }
 
 test "ranges may end in any order, and workers leave when all have" {
@@ -32,11 +37,11 @@ test "ranges may end in any order, and workers leave when all have" {
   var schedule = new_schedule(workers: 3)
   early = schedule.start_batch(keys(1, 50), now)
   late = schedule.start_batch(keys(51, 100), now)
-  schedule.record_outcome(late, :updated(50), now)
+  _ = schedule.record_outcome(late, :updated(50), now)
   expect schedule.status().place == at_key(1)
   expect schedule.next_step(now) == :wait(forever)
 
-  schedule.record_outcome(early, :updated(50), now)
+  _ = schedule.record_outcome(early, :updated(50), now)
   expect schedule.status() == Status { place: complete, rows_updated: 100, stop: none }
   expect schedule.next_step(now) == :exit
 }
@@ -44,7 +49,7 @@ test "ranges may end in any order, and workers leave when all have" {
 test "the halves of a split come before new ranges, lowest first" {
   now = Clock.monotonic()
   var schedule = new_schedule(workers: 4)
-  schedule.record_outcome(schedule.start_batch(keys(1, 10), now), :failed(:timed_out), now)
+  _ = schedule.record_outcome(schedule.start_batch(keys(1, 10), now), :failed(:timed_out), now)
   schedule.split_first_batch(now)
   _ = schedule.start(:update, keys(1, 5), now)
   _ = schedule.start(:update, keys(6, 10), now)
@@ -57,7 +62,7 @@ test "even a split and its halves wait for a lagging replica" {
   expect not schedule.record_lag(0, 1s, now)
   attempt = schedule.start_batch(keys(1, 10), now)
   expect schedule.record_lag(0, 6s, now)
-  schedule.record_outcome(attempt, :failed(:timed_out), now)
+  _ = schedule.record_outcome(attempt, :failed(:timed_out), now)
   expect schedule.next_step(now) == :wait(forever)
 
   expect not schedule.record_lag(0, 1s, now)
@@ -73,7 +78,11 @@ test "no more of the table is divided up while every worker's range is waiting f
   now = Clock.monotonic()
   var schedule = new_schedule(workers: 2)
   for batch in [keys(1, 10), keys(11, 20)] {
-    schedule.record_outcome(schedule.start_batch(batch, now), :failed(:unavailable("down")), now)
+    _ = schedule.record_outcome(
+      schedule.start_batch(batch, now),
+      :failed(:unavailable("down")),
+      now,
+    )
   }
 
   expect schedule.next_step(now + 400ms) == :wait(600ms)
@@ -82,10 +91,10 @@ test "no more of the table is divided up while every worker's range is waiting f
 
 test "a key that uses up its attempts ends the run, with the checkpoint on it" {
   var now = Clock.monotonic(), schedule = new_schedule(workers: 1)
-  schedule.record_outcome(schedule.start_batch(keys(1, 1), now), :failed(:timed_out), now)
+  _ = schedule.record_outcome(schedule.start_batch(keys(1, 1), now), :failed(:timed_out), now)
   for _ in 0..2 {
     now += 1m
-    schedule.record_outcome(schedule.start(:update, keys(1, 1), now), :failed(:timed_out), now)
+    _ = schedule.record_outcome(schedule.start(:update, keys(1, 1), now), :failed(:timed_out), now)
   }
 
   expect schedule.next_step(now + 1m) == :exit
@@ -98,11 +107,25 @@ test "a refusal ends the run at once, but what's running still counts" {
   var schedule = new_schedule(workers: 3)
   early = schedule.start_batch(keys(1, 10), now)
   late = schedule.start_batch(keys(11, 20), now)
-  schedule.record_outcome(late, :failed(:rejected("no")), now)
+  _ = schedule.record_outcome(late, :failed(:rejected("no")), now)
   expect schedule.next_step(now) == :exit
 
   schedule.wind_down(:asked)
-  schedule.record_outcome(early, :updated(10), now)
+  _ = schedule.record_outcome(early, :updated(10), now)
   expect schedule.status().place == at_key(11)
   expect schedule.status().stop == :gave_up(keys(11, 20), :rejected("no"))
+}
+
+test "listed keys go first, and the stretches between them are measured one at a time" {
+  now = Clock.monotonic()
+  progress = Progress.new(keys(10, 100), Map.of_pairs([(50, "no"), (3, "no")]))
+  var schedule = Schedule.new(progress, workers: 9, max_attempts: 3, Throttle.new(0, 5s, 3s))
+  _ = schedule.start(:update, keys(3, 3), now)
+  _ = schedule.start(:update, keys(50, 50), now)
+  low = schedule.start(:measure, keys(10, 49), now)
+  expect schedule.next_step(now) == :wait(forever)
+
+  _ = schedule.record_outcome(low, :measured(49), now)
+  _ = schedule.start(:update, keys(10, 49), now)
+  _ = schedule.start(:measure, keys(51, 100), now)
 }
