@@ -7,16 +7,17 @@ const longest_retry_delay = 60s
 
 // Keys may be far apart, so ranges aren't of a fixed width. To measure is to ask the database where
 // the next batch of rows ends, within the keys that haven't been divided up yet.
-// To split is to ask it for the middle row of a range whose update timed out.
+// To split is to ask it for the middle row of a range whose update failed.
 pub type Action = measure | update | split
 
 pub data Attempt {
   action: Action,
   keys: Range,
-  failures: Size = 0,        // of the earlier attempts to measure or update these same keys
-  split_failures: Size = 0,  // since their update last timed out
-  only_key: Int? = none,     // the key that all of their rows had, when a split was last tried
-  is_listed: Bool = false,   // whether it's one key, which an earlier run set aside
+  failures: Size = 0,  // of the earlier attempts to measure or update these same keys
+  split_failures: Size = 0,  // since their update last failed
+  split_for: Problem = :timed_out,  // how that update failed, if this is a split
+  only_key: Int? = none,  // the key that all of their rows had, when a split was last tried
+  is_listed: Bool = false,  // whether it's one key, which an earlier run set aside
   not_before: MonotonicTime = MonotonicTime.distant_past(),
 }
 
@@ -58,6 +59,7 @@ pub spec fn covers(attempts: [Attempt], key: Int) -> Bool {
 pub fn Attempt.reason_to_set_aside(self, outcome: Outcome, max_attempts: Int) -> Problem? {
   problem = match outcome {
     :failed(problem) if @is_listed => problem
+    :found_middle(some(_)) if @keys.first == @keys.last => @split_for
     else => return none
   }
 
@@ -82,8 +84,35 @@ fn Attempt.retry(self, now: MonotonicTime) -> Attempt {
   }
 }
 
-// Returns the attempts that take this one's place.
-pub fn Attempt.follow_ups(self, outcome: Outcome, now: MonotonicTime) -> List<Attempt> {
+// Whether this failure calls for a look at the range's rows. Even a single key gets one if it may
+// be set aside, since only a key that has a row can be.
+pub fn Attempt.needs_split(self, problem: Problem, sets_aside: Bool) -> Bool {
+  if @action is not :update or @is_listed { return false }
+  match problem {
+    :timed_out => sets_aside or @keys.first < @keys.last
+    :bad_data(_) => sets_aside
+    :unavailable(_) | :rejected(_) => false
+  }
+}
+
+// The rows were looked at after the update failed, so the one at fault may have gone since. The key
+// that's left has to fail by itself before it's blamed.
+fn Attempt.single_out(self, key: Int, now: MonotonicTime) -> List<Attempt> {
+  require @keys.has(key)
+
+  alone = Attempt { action: :update, keys: Range.of_key(key), failures: @failures }
+  sides = @keys.without(alone.keys).map(keys => Attempt { action: :update, keys })
+  sides + [if @split_for is :timed_out { alone.retry(now) } else { alone }]
+}
+
+// Returns the attempts that take this one's place. `sets_aside` is whether the run may list new
+// keys.
+pub fn Attempt.follow_ups(
+  self,
+  outcome: Outcome,
+  now: MonotonicTime,
+  sets_aside: Bool = false,
+) -> List<Attempt> {
   require if outcome is :measured(batch_end) { @keys.has(batch_end) }
 
   // Until its keys are updated, none is dropped and none is added.
@@ -92,8 +121,12 @@ pub fn Attempt.follow_ups(self, outcome: Outcome, now: MonotonicTime) -> List<At
   }
 
   // An update of several keys that timed out is always followed by a look at its rows, and then by
-  // an update of each half, if they can be split.
-  claim if @action is :update and outcome is :failed(:timed_out) and @keys.first < @keys.last {
+  // an update of each half, if they can be split. So is one that's refused for its data, if keys
+  // may be set aside.
+  claim if @action is :update
+      and not @is_listed
+      and @keys.first < @keys.last
+      and (outcome is :failed(:timed_out) or (outcome is :failed(:bad_data(_)) and sets_aside)) {
     result.size == 1 and result[0].action is :split and result[0].keys == @keys
   }
 
@@ -108,15 +141,17 @@ pub fn Attempt.follow_ups(self, outcome: Outcome, now: MonotonicTime) -> List<At
       update = Attempt { action: :update, keys: batch }
       if rest is some(keys) { [update, Attempt { action: :measure, keys }] } else { [update] }
     }
-    :failed(:timed_out) if @action is :update and @keys.first < @keys.last => [
-      Attempt { ..self, action: :split },
+    :failed(problem) if @needs_split(problem, sets_aside) => [
+      Attempt { ..self, action: :split, split_for: problem },
     ]
     :found_middle(some(middle)) if @keys.halves(middle) is some((low, high)) => [
       Attempt { action: :update, keys: low },
       Attempt { action: :update, keys: high },
     ]
+    :found_middle(some(middle)) if sets_aside and @keys.has(middle.key) =>
+      @single_out(middle.key, now)
 
-    // It can't be split, so the timeout that led here counts against it, as a single key's does.
+    // It can't be split, so the failure that led here counts against it, as a single key's does.
     :found_middle(middle) => {
       whole = Attempt { action: :update, keys: @keys, failures: @failures, only_key: middle?.key }
       [whole.retry(now)]

@@ -25,6 +25,7 @@ claim never uses files except [files.read, StateFolder.open, StateFolder.save]
 
 // The connection pool has room for little more than this.
 type Workers = Int where 1 <= it <= 1000
+type ListSize = Int where 0 <= it <= 10_000
 type Time = Duration where it > 0s, "has to be more than 0s"
 
 // Fills in a column of a large, live Postgres table, a few ranges of keys at a time.
@@ -40,6 +41,7 @@ data Options {
   batch: Count = 1000,      // how many rows to put in a range
   timeout: Time = 10s,      // split a range that takes longer
   attempts: Count = 10,     // give up on a key or range that fails this often
+  set_aside: ListSize = 0,  // carry on past this many keys that can't be updated
   max_lag: Time = 5s,       // pause while a replica is further behind
   lag_interval: Time = 1s,  // how often to ask each replica
   lag_timeout: Time = 2s,   // a replica that takes longer to answer is lagging
@@ -110,6 +112,7 @@ spec fn has_limits_of(given: runner.Settings, options: Options) -> Bool {
     and given.batch_rows == options.batch
     and given.timeout == options.timeout
     and given.max_attempts == options.attempts
+    and given.max_set_aside == options.set_aside
     and given.max_lag == options.max_lag
     and given.lag_interval == options.lag_interval
     and given.lag_timeout == options.lag_timeout
@@ -163,6 +166,7 @@ fn backfill(options: Options, table_name: Str, assignments: Str, state: Path) ->
     batch_rows: options.batch,
     timeout: options.timeout,
     max_attempts: options.attempts,
+    max_set_aside: options.set_aside,
     replicas: addresses.replicas.map(server_name),
     max_lag: options.max_lag,
     lag_interval: options.lag_interval,
@@ -201,6 +205,8 @@ fn report_status(status: Status) -> u8 {
   why: Text = match stop {
     :asked => "stopped"
     :gave_up(keys, problem) => "gave up on {keys}: {problem}"
+    :list_full(key, problem) =>
+      "gave up on {key}: {problem}. The list has no room for it without a higher --set-aside"
     :cant_save(reason) => "stopped after a failed save: {reason}"
   }
 

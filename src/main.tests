@@ -538,3 +538,18 @@ test "--status works while a run is using the folder" with scenarios {
     expect run_command("--status state") == CommandResult { stdout: "orders: complete\n" }
   })
 }
+
+test "--set-aside is checked against its own limits before any database is needed" with scenarios {
+  scenarios.run(main, autostart: false, () => {
+    (limit, complaint) = each(
+      ("10001", "--set-aside"),
+      ("-1", "--set-aside"),
+      ("10000", "DATABASE_URL"),
+      ("0", "DATABASE_URL"),
+    )
+    result = run_command(
+      `orders --set "cents = price * 100" --state job --no-replicas --set-aside ` + limit
+    )
+    expect result.exit_code == 2 and result.stdout == "" and result.stderr.contains(complaint)
+  })
+}

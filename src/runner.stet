@@ -19,6 +19,7 @@ pub data Settings {
   batch_rows: Count,
   timeout: Duration,  // for each statement on the table
   max_attempts: Count,
+  max_set_aside: Size,
   replicas: List<Text>,  // their names, in the order that Replicas numbers them
   max_lag: Duration,
   lag_interval: Duration,  // between a replica's answer and the next question
@@ -370,6 +371,7 @@ spec fn is_new_schedule(schedule: Schedule, progress: Progress, settings: Settin
   identical(schedule.progress, progress)
     and schedule.workers == settings.workers
     and schedule.max_attempts == settings.max_attempts
+    and schedule.max_set_aside == settings.max_set_aside
     and schedule.throttle.max_lag == settings.max_lag
     and schedule.throttle.report_lifetime == settings.lag_interval + settings.lag_timeout
     and schedule.throttle.reports.size == settings.replicas.size
@@ -396,8 +398,13 @@ fn run(keys: Range?, settings: Settings, listed: Map<Int, Text> = Map()) -> Stat
   // A report lasts until the next one is overdue.
   report_lifetime = settings.lag_interval + settings.lag_timeout
   throttle = Throttle.new(settings.replicas.size, settings.max_lag, report_lifetime)
-  with Board =
-      Schedule.new(Progress.new(keys, listed), settings.workers, settings.max_attempts, throttle) {
+  with Board = Schedule.new(
+    Progress.new(keys, listed),
+    settings.workers,
+    settings.max_attempts,
+    throttle,
+    settings.max_set_aside,
+  ) {
     run_tasks(keys, settings)
   }
 }

@@ -11,6 +11,7 @@ const usual = Settings {
   batch_rows: 10,
   timeout: 1s,
   max_attempts: 4,
+  max_set_aside: 0,
   replicas: ["a", "b"],
   max_lag: 5s,
   lag_interval: 1s,
@@ -568,7 +569,7 @@ test "a listed key that fails again stays with its latest reason, and the run go
   Rows.refused.extend([7, 60])
   Rows.locked.add(70)
   set_aside = Map<Int, Text>.of_pairs([(7, refusal), (60, refusal), (70, "timed out")])
-  expect backfill(saved, Settings { ..usual, workers: each(1, 3) })
+  expect backfill(saved, Settings { ..usual, workers: each(1, 3), max_set_aside: each(0, 1, 9) })
     == Status { place: Place { reached: :end, set_aside }, rows_updated: 49, stop: none }
   expect [7, 60, 70].map(key => updates_tried().count(keys => keys == (key, key))) == [1, 1, 4]
   expect Log.lines.has("set aside key 60: {refusal}")
@@ -603,4 +604,102 @@ test "a stop during the last listed key's last try has cut nothing short" {
     () => backfill(saved, Settings { ..usual, max_attempts: 1 }),
     () => sim.sleep(500ms),
   ) == Status { place: listing(:end, [7], "timed out"), rows_updated: 0, stop: none }
+}
+
+const lenient = Settings { ..usual, max_set_aside: 2 }
+
+fn tries_of(key: Int) -> Int { updates_tried().count(keys => keys == (key, key)) }
+
+test "a refused key is found by splitting, and set aside without a retry"
+    with Log = system.FakeLog {} {
+  Rows.refused.extend([15, 100])
+  expect backfill(none, lenient)
+    == Status { place: listing(:end, [15, 100]), rows_updated: 98, stop: none }
+  expect tries_of(15) == 1 and tries_of(100) == 1
+  expect Log.lines.count(line => line == "set aside key 15: {refusal}") == 1
+  expect Checkpoints.saved == listing(:end, [15, 100])
+}
+
+test "a key that keeps timing out is set aside once it has used up its attempts" {
+  Rows.locked.add(37)
+  expect backfill(none, lenient)
+    == Status { place: listing(:end, [37], "timed out"), rows_updated: 99, stop: none }
+  expect tries_of(37) == 4
+}
+
+test "a range whose rows have one key is cut around it, and the key is tried alone at least once" {
+  Rows.keys = [10, 10, 500, 500]
+  Rows.locked.add(500)
+  (max_attempts, tries_alone) = each((1, 1), (2, 1), (4, 3))
+  expect backfill(none, Settings { ..lenient, max_attempts })
+    == Status { place: listing(:end, [500], "timed out"), rows_updated: 2, stop: none }
+  expect updates_tried()
+    == [(10, 500), (10, 10), (11, 500), (11, 499)] + List.filled(tries_alone, (500, 500))
+}
+
+test "a good key isn't blamed for a bad row that was deleted before the split" {
+  Rows.keys = [50]
+  Table.update.answer_next(:failed(each(Problem.bad_data(refusal), :timed_out)))
+  expect run(all_keys, Settings { ..lenient, max_attempts: 1 })
+    == Status { place: complete, rows_updated: 1, stop: none }
+}
+
+test "a range with no rows fails as it does without --set-aside, even if it's a single key" {
+  Rows.keys = []
+  keys = each(all_keys, Range.of_key(1))
+  (problem, tries) = each((Problem.bad_data(refusal), 1), (Problem.timed_out, 4))
+  for _ in 0..tries { Table.update.answer_next(:failed(problem)) }
+  expect run(keys, lenient)
+    == Status { place: at_key(1), rows_updated: 0, stop: :gave_up(keys, problem) }
+  expect Table.update.calls.size == tries
+}
+
+test "any other failure splits nothing and lists nothing" {
+  keys = each(Range { first: 1, last: 10 }, Range.of_key(1))
+  (problem, tries) = each((Problem.rejected("no"), 1), (Problem.unavailable("down"), 4))
+  for _ in 0..tries { Table.update.answer_next(:failed(problem)) }
+  expect run(keys, lenient)
+    == Status { place: at_key(1), rows_updated: 0, stop: :gave_up(keys, problem) }
+  expect Table.middle_row never called
+}
+
+test "a key isn't set aside because it couldn't be measured or looked up" {
+  key = Range.of_key(1)
+  problem = each(Problem.timed_out, :bad_data("no"))
+  Rows.refused.add(1)
+  is_measure = each(true, false)
+  for _ in 0..(if is_measure and problem is :bad_data(_) { 1 } else { 4 }) {
+    if is_measure {
+      Table.batch_end.answer_next(:failed(problem))
+    } else {
+      Table.middle_row.answer_next(:failed(problem))
+    }
+  }
+
+  expect run(key, lenient).stop == :gave_up(key, problem)
+  expect Checkpoints.saved == at_key(1)
+}
+
+test "a new key ends the run if the list is full, or was already longer than this run allows" {
+  saved = left_off_at(:key(21), [7, 9])
+  Rows.refused.extend([7, 9])
+  problem = each(Problem.bad_data(refusal), :timed_out)
+  if problem is :bad_data(_) { Rows.refused.add(25) } else { Rows.locked.add(25) }
+  status = backfill(saved, Settings { ..usual, max_set_aside: each(1, 2) })
+  expect status.stop == :list_full(Range.of_key(25), problem)
+  expect status.place == listing(:key(25), [7, 9])
+}
+
+test "without --set-aside, a key that isn't listed fails with its whole batch" {
+  saved = left_off_at(:key(21), [7])
+  Rows.refused.extend([7, 25])
+  status = backfill(saved, usual)
+  expect status.stop == :gave_up(Range { first: 21, last: 30 }, :bad_data(refusal))
+  expect status.place == listing(:key(21), [7])
+}
+
+test "workers that find bad keys at the same time don't overfill the list" {
+  Rows.refused.extend(Rows.keys)
+  status = backfill(none, Settings { ..lenient, workers: 20, batch_rows: 1 })
+  expect status.stop is some(:list_full(_, _)) and status.place.set_aside.size == 2
 }

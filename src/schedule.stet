@@ -6,8 +6,8 @@ import ./throttle { Report, Throttle }
 
 pub type Count = Int where it >= 1, "has to be at least 1"
 
-// Why a run ends before it's complete.
-pub type Stop = asked | gave_up(Range, Problem) | cant_save(Text)
+// Why a run ends before it has tried everything.
+pub type Stop = asked | gave_up(Range, Problem) | list_full(Range, Problem) | cant_save(Text)
 
 // What a free worker should do. It may be woken early from a wait, and then it asks again.
 pub type Step = start(Attempt) | wait(Duration) | exit
@@ -15,6 +15,7 @@ pub type Step = start(Attempt) | wait(Duration) | exit
 pub type Schedule {
   pub readonly workers: Count,
   pub readonly max_attempts: Count,
+  pub readonly max_set_aside: Size,
   pub readonly progress: Progress,
   pub readonly throttle: Throttle,
   pub readonly waiting: List<Attempt>,
@@ -34,6 +35,7 @@ pub type Schedule {
       and @progress.listed_before == old @progress.listed_before
       and @workers == old @workers
       and @max_attempts == old @max_attempts
+      and @max_set_aside == old @max_set_aside
       and @throttle.max_lag == old @throttle.max_lag
       and @throttle.report_lifetime == old @throttle.report_lifetime
       and @throttle.reports.size == old @throttle.reports.size
@@ -51,9 +53,11 @@ pub fn Schedule.new(
   workers: Count,
   max_attempts: Count,
   take throttle: Throttle,
+  max_set_aside: Size = 0,
 ) -> Schedule {
   claim identical(result.progress, old progress) and identical(result.throttle, old throttle)
   claim result.workers == workers and result.max_attempts == max_attempts and result.stop is none
+  claim result.max_set_aside == max_set_aside
 
   // Each listed key is to be tried by itself, with all of its attempts.
   claim every key, _ in result.progress.set_aside {
@@ -63,7 +67,7 @@ pub fn Schedule.new(
   listed = progress.set_aside.keys().sorted()
   waiting = listed.map(key => Attempt { action: :update, keys: Range.of_key(key), is_listed: true })
     + progress.pending.map(keys => Attempt { action: :measure, keys })
-  Schedule { workers, max_attempts, progress, throttle, waiting }
+  Schedule { workers, max_attempts, max_set_aside, progress, throttle, waiting }
 }
 
 fn Schedule.has_tried_everything(self) -> Bool { @waiting.is_empty() and @running.is_empty() }
@@ -111,6 +115,43 @@ pub fn Schedule.next_step(edit self, now: MonotonicTime) -> Step {
   :start(attempt)
 }
 
+fn Schedule.has_room_for(self, key: Int) -> Bool {
+  @progress.set_aside.has(key) or @progress.set_aside.size < @max_set_aside
+}
+
+// Returns why the run has to end after this outcome, which hasn't set a key aside.
+fn Schedule.reason_to_stop(
+  self,
+  attempt: Attempt,
+  outcome: Outcome,
+  follow_ups: [Attempt],
+) -> Stop? {
+  if attempt.reason_to_set_aside(outcome, @max_attempts) is some(problem) {
+    return :list_full(attempt.keys, problem)
+  }
+
+  used_up = follow_ups.first_where(next => next.is_used_up(@max_attempts))
+  match outcome {
+    :measured(_) | :updated(_) => none
+
+    // A key that has just been singled out gets its try alone, even if it has no attempts left.
+    :found_middle(some(_)) if @max_set_aside > 0 => none
+    :found_middle(none) if attempt.split_for is :bad_data(_) =>
+      :gave_up(attempt.keys, attempt.split_for)
+    :found_middle(_) => :gave_up((try used_up).keys_to_blame(), :timed_out)
+
+    // What becomes of an update that's to be split depends on its rows.
+    :failed(problem) if attempt.needs_split(problem, @max_set_aside > 0) => none
+
+    // A split gets all of its attempts, however it fails.
+    :failed(problem)
+      if used_up is not none
+        or (problem is :rejected(_) | :bad_data(_) and attempt.action is not :split) =>
+          :gave_up(attempt.keys_to_blame(), problem)
+    :failed(_) => none
+  }
+}
+
 // Returns the reason, if this sets the attempt's key aside.
 pub fn Schedule.record_outcome(
   edit self,
@@ -127,17 +168,18 @@ pub fn Schedule.record_outcome(
   }
 
   claim if result is none {
-    every next in attempt.follow_ups(outcome, now) { @waiting.has(next) }
+    every next in attempt.follow_ups(outcome, now, @max_set_aside > 0) { @waiting.has(next) }
   }
 
   at = @running.find(attempt) else panic("only an attempt that was started can end")
-  if attempt.reason_to_set_aside(outcome, @max_attempts) is some(problem) {
+  if attempt.reason_to_set_aside(outcome, @max_attempts) is some(problem)
+      and @has_room_for(attempt.keys.first) {
     @progress.put_on_list(attempt.keys.first, problem.text())
     _ = @running.remove(at)
     return problem
   }
 
-  follow_ups = attempt.follow_ups(outcome, now)
+  follow_ups = attempt.follow_ups(outcome, now, @max_set_aside > 0)
   _ = @running.remove(at)
   @waiting.extend(follow_ups)
 
@@ -146,24 +188,12 @@ pub fn Schedule.record_outcome(
   // most.
   @waiting.sort_by(next => (next.action is not :split, not next.is_listed, next.keys.first))
 
-  used_up = follow_ups.first_where(next => next.is_used_up(@max_attempts))
-  match outcome {
-    :measured(_) => {}
-    :updated(rows) => {
-      @progress.finish(attempt.keys)
-      @rows_updated += rows
-    }
-    :found_middle(_) => if used_up is some(next) {
-      @wind_down(:gave_up(next.keys_to_blame(), :timed_out))
-    }
-
-    // A split gets all of its attempts, however it fails.
-    :failed(problem) => if used_up is not none
-        or (problem is :rejected(_) | :bad_data(_) and attempt.action is not :split) {
-      @wind_down(:gave_up(attempt.keys_to_blame(), problem))
-    }
+  if outcome is :updated(rows) {
+    @progress.finish(attempt.keys)
+    @rows_updated += rows
   }
 
+  if @reason_to_stop(attempt, outcome, follow_ups) is some(reason) { @wind_down(reason) }
   none
 }
 
