@@ -703,3 +703,69 @@ test "workers that find bad keys at the same time don't overfill the list" {
   status = backfill(none, Settings { ..lenient, workers: 20, batch_rows: 1 })
   expect status.stop is some(:list_full(_, _)) and status.place.set_aside.size == 2
 }
+
+test "whatever fails and whenever it's stopped, only bad keys are left, and they're listed" {
+  Rows.keys = [1, 2, 5, 13, 21]
+  Rows.refused.extend([2, 13])
+  settings = Settings { ..lenient, batch_rows: 3, replicas: [], max_set_aside: 5 }
+  saved = each<Place?>(none, listing(:key(1), [5, 13]))
+  Checkpoints.saved = saved
+  simulate(() => sim.with_crashes(() => run_for(each(15ms, 1h), settings)))
+
+  expect backfill(Checkpoints.saved, settings).place == listing(:end, [2, 13])
+  expect Rows.unfilled() == [2, 13]
+}
+
+type Condition = good | refused | locked
+data Round { conditions: [Condition; 8], max_set_aside: ListSize, stop_after: Tenths? }
+type ListSize = Int where 0 <= it <= 8
+
+test "through any rounds of running and mending, only keys that failed alone are listed, up to the limit" (
+  gaps: [Few; 8],
+  workers: Few,
+  batch_rows: Few,
+  rounds: List<Round>,
+) {
+  sim.set_max_delay(0ms)
+  Rows.keys = List.filled_by(8, at => gaps[..at + 1].sum())
+  settings = Settings { ..usual, workers, batch_rows, max_attempts: 2, replicas: [] }
+  for round in rounds {
+    Rows.refused.clear()
+    Rows.locked.clear()
+    Rows.updates.clear()
+    for at, condition in round.conditions {
+      if condition is :refused { Rows.refused.add(Rows.keys[at]) }
+      if condition is :locked { Rows.locked.add(Rows.keys[at]) }
+    }
+
+    before = Checkpoints.saved else at_key(0)
+    status = tasks.cancel_when(
+      () => backfill(before, Settings { ..settings, max_set_aside: round.max_set_aside }),
+      () => sim.sleep(if round.stop_after is some(tenths) { 100ms * tenths } else { 1h }),
+    )
+
+    listed = status.place.set_aside
+    is_bad = Rows.refused.union(Rows.locked)
+    for key, _ in listed {
+      if before.set_aside.has(key) { continue }
+      expect is_bad.has(key)
+        and tries_of(key) >= 1
+        and listed.size <= max(round.max_set_aside, before.set_aside.size)
+    }
+
+    // Nothing is repeated that an earlier run had gone past.
+    for update in Rows.updates {
+      expect before.set_aside.has(update.keys.first)
+        or (before.reached is :key(start) and start <= update.keys.first)
+    }
+
+    if round.stop_after is none and round.max_set_aside == 8 { expect status.stop is none }
+    if status.stop is none {
+      expect status.place.reached is :end and listed.all((key, _) => is_bad.has(key))
+    }
+  }
+
+  Rows.refused.clear()
+  Rows.locked.clear()
+  expect backfill(Checkpoints.saved, settings).place == complete and Rows.unfilled().is_empty()
+}
