@@ -13,11 +13,11 @@ pub type Action = measure | update | split
 pub data Attempt {
   action: Action,
   keys: Range,
-  failures: Size = 0,  // of the earlier attempts to measure or update these same keys
-  split_failures: Size = 0,  // since their update last failed
+  failures: Size = 0,               // of the earlier attempts to measure or update these keys
+  split_failures: Size = 0,         // since their update last failed
   split_for: Problem = :timed_out,  // how that update failed, if this is a split
-  only_key: Int? = none,  // the key that all of their rows had, when a split was last tried
-  is_listed: Bool = false,  // whether it's one key, which an earlier run set aside
+  only_key: Int? = none,            // the key that all of their rows had, at the last split
+  is_listed: Bool = false,          // whether it's one key, which an earlier run set aside
   not_before: MonotonicTime = MonotonicTime.distant_past(),
 }
 
@@ -57,9 +57,21 @@ pub spec fn covers(attempts: [Attempt], key: Int) -> Bool {
 
 // Returns the problem that this attempt's one key can be set aside for, if it has come to that.
 pub fn Attempt.reason_to_set_aside(self, outcome: Outcome, max_attempts: Int) -> Problem? {
+  // It's one key, and its update was refused for its data or timed out with no attempts left.
+  claim if result is some(problem) {
+    @keys.first == @keys.last
+      and (problem is :bad_data(_) or (problem is :timed_out and @failures + 1 >= max_attempts))
+      and if @action is :split {
+        problem == @split_for and outcome is :found_middle(some(_))
+      } else {
+        @action is :update and @is_listed and outcome == :failed(problem)
+      }
+  }
+
+  if @keys.first < @keys.last { return none }
   problem = match outcome {
-    :failed(problem) if @is_listed => problem
-    :found_middle(some(_)) if @keys.first == @keys.last => @split_for
+    :failed(problem) if @action is :update and @is_listed => problem
+    :found_middle(some(_)) if @action is :split => @split_for
     else => return none
   }
 
@@ -87,10 +99,11 @@ fn Attempt.retry(self, now: MonotonicTime) -> Attempt {
 // Whether this failure calls for a look at the range's rows. Even a single key gets one if it may
 // be set aside, since only a key that has a row can be.
 pub fn Attempt.needs_split(self, problem: Problem, sets_aside: Bool) -> Bool {
-  if @action is not :update or @is_listed { return false }
+  if @action is not :update { return false }
+  may_be_listed = sets_aside and not @is_listed
   match problem {
-    :timed_out => sets_aside or @keys.first < @keys.last
-    :bad_data(_) => sets_aside
+    :timed_out => may_be_listed or @keys.first < @keys.last
+    :bad_data(_) => may_be_listed
     :unavailable(_) | :rejected(_) => false
   }
 }
@@ -124,14 +137,26 @@ pub fn Attempt.follow_ups(
   // an update of each half, if they can be split. So is one that's refused for its data, if keys
   // may be set aside.
   claim if @action is :update
-      and not @is_listed
       and @keys.first < @keys.last
-      and (outcome is :failed(:timed_out) or (outcome is :failed(:bad_data(_)) and sets_aside)) {
+      and (outcome is :failed(:timed_out)
+        or (outcome is :failed(:bad_data(_)) and sets_aside and not @is_listed)) {
     result.size == 1 and result[0].action is :split and result[0].keys == @keys
   }
 
   claim if outcome is :found_middle(some(middle)) and @keys.halves(middle) is some((low, high)) {
     result == [Attempt { action: :update, keys: low }, Attempt { action: :update, keys: high }]
+  }
+
+  // Only a failed update leads to a split, and that's of the same keys.
+  claim every next in result {
+    if next.action is :split {
+      next.keys == @keys
+        and if @action is :split {
+          next.split_for == @split_for
+        } else {
+          @action is :update and outcome == :failed(next.split_for)
+        }
+    }
   }
 
   match outcome {

@@ -188,6 +188,11 @@ fn report(exit_code: u8, message: Str) -> u8 {
 
 fn report_status(status: Status) -> u8 {
   claim (result == 0) == (status.place.checkpoint() is :complete)
+  claim (result == 0) == (status.place.reached is :end and status.place.set_aside.is_empty())
+  claim (result == 3)
+    == (status.place.reached is :end
+      and not status.place.set_aside.is_empty()
+      and status.stop is none)
 
   rows = status.rows_updated.with_noun("row", "rows")
   if status.place.checkpoint() is :complete {

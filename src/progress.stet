@@ -119,6 +119,8 @@ pub fn Progress.put_on_list(edit self, key: Int, reason: Str) {
     @set_aside.has(other) == ((old @set_aside).has(other) or other == key)
   }
 
+  claim @set_aside.size == old @set_aside.size + if (old @set_aside).has(key) { 0 } else { 1 }
+
   @pending = without(@pending, Range.of_key(key))
   @set_aside[key] = reason
 }

@@ -399,11 +399,7 @@ fn run(keys: Range?, settings: Settings, listed: Map<Int, Text> = Map()) -> Stat
   report_lifetime = settings.lag_interval + settings.lag_timeout
   throttle = Throttle.new(settings.replicas.size, settings.max_lag, report_lifetime)
   with Board = Schedule.new(
-    Progress.new(keys, listed),
-    settings.workers,
-    settings.max_attempts,
-    throttle,
-    settings.max_set_aside,
+    keys, listed, settings.workers, settings.max_attempts, throttle, settings.max_set_aside,
   ) {
     run_tasks(keys, settings)
   }

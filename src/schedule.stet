@@ -22,12 +22,22 @@ pub type Schedule {
   pub readonly running: List<Attempt> = [],
   pub readonly stop: Stop? = none,
   pub readonly rows_updated: Int = 0,
+  failed_updates: ProofOnly<List<Range>> = proof_only([]),
 }
   // No key is forgotten: until it's finished or set aside, it's being worked on or waiting for a
   // worker.
   claim every key: Int {
     if @progress.is_pending(key) { covers(@waiting, key) or covers(@running, key) }
   }
+
+  // A key that this run has listed has failed in an update of that key alone.
+  claim every key: Int {
+    if @progress.set_aside.has(key) and not @progress.listed_before.has(key) {
+      @failed_updates.has(Range.of_key(key))
+    }
+  }
+
+  claim @has_failed_before_splits(@waiting) and @has_failed_before_splits(@running)
 
   // A run keeps the keys, the replicas and the limits that it began with.
   claim every method {
@@ -48,14 +58,22 @@ pub type Schedule {
     if old @stop is not none { @stop == old @stop }
   }
 
+spec fn Schedule.has_failed_before_splits(self, attempts: [Attempt]) -> Bool {
+  every attempt in attempts {
+    if attempt.action is :split { @failed_updates.has(attempt.keys) }
+  }
+}
+
 pub fn Schedule.new(
-  take progress: Progress,
+  keys: Range?,
+  listed: Map<Int, Text>,
   workers: Count,
   max_attempts: Count,
   take throttle: Throttle,
   max_set_aside: Size = 0,
 ) -> Schedule {
-  claim identical(result.progress, old progress) and identical(result.throttle, old throttle)
+  claim identical(result.progress, Progress.new(keys, listed))
+    and identical(result.throttle, old throttle)
   claim result.workers == workers and result.max_attempts == max_attempts and result.stop is none
   claim result.max_set_aside == max_set_aside
 
@@ -64,9 +82,11 @@ pub fn Schedule.new(
     result.waiting.has(Attempt { action: :update, keys: Range.of_key(key), is_listed: true })
   }
 
-  listed = progress.set_aside.keys().sorted()
-  waiting = listed.map(key => Attempt { action: :update, keys: Range.of_key(key), is_listed: true })
-    + progress.pending.map(keys => Attempt { action: :measure, keys })
+  progress = Progress.new(keys, listed)
+  waiting = listed.keys()
+      .sorted()
+      .map(key => Attempt { action: :update, keys: Range.of_key(key), is_listed: true })
+    + progress.pending.map(stretch => Attempt { action: :measure, keys: stretch })
   Schedule { workers, max_attempts, max_set_aside, progress, throttle, waiting }
 }
 
@@ -126,6 +146,11 @@ fn Schedule.reason_to_stop(
   outcome: Outcome,
   follow_ups: [Attempt],
 ) -> Stop? {
+  // A key that could only be set aside beyond the limit ends the run.
+  claim if attempt.reason_to_set_aside(outcome, @max_attempts) is some(problem) {
+    result == :list_full(attempt.keys, problem)
+  }
+
   if attempt.reason_to_set_aside(outcome, @max_attempts) is some(problem) {
     return :list_full(attempt.keys, problem)
   }
@@ -167,11 +192,46 @@ pub fn Schedule.record_outcome(
       == ((old @progress).was_finished(key) or (outcome is :updated(_) and attempt.keys.has(key)))
   }
 
+  // A key only leaves the list that way, and only joins it if that leaves it within the limit.
+  claim every key: Int {
+    if @progress.set_aside.has(key) != (old @progress).set_aside.has(key) {
+      attempt.keys.has(key)
+        and if @progress.set_aside.has(key) {
+          result is not none and @progress.set_aside.size <= @max_set_aside
+        } else {
+          outcome is :updated(_)
+        }
+    }
+  }
+
+  // A key that has come to it is listed with its reason, and the run goes on, unless it's new and
+  // the list is full.
+  claim match attempt.reason_to_set_aside(outcome, @max_attempts) {
+    some(problem) => if (old @progress).set_aside.has(attempt.keys.first)
+        or (old @progress).set_aside.size < @max_set_aside {
+      result == problem and @progress.set_aside.has(attempt.keys.first) and @stop == old @stop
+    } else {
+      result is none and @stop is not none
+    }
+    none => result is none
+  }
+
+  claim @failed_updates
+    == if attempt.action is :update and outcome is :failed(_) {
+      old @failed_updates + [attempt.keys]
+    } else {
+      old @failed_updates
+    }
+
   claim if result is none {
     every next in attempt.follow_ups(outcome, now, @max_set_aside > 0) { @waiting.has(next) }
   }
 
   at = @running.find(attempt) else panic("only an attempt that was started can end")
+  if attempt.action is :update and outcome is :failed(_) {
+    @failed_updates = proof_only(@failed_updates + [attempt.keys])
+  }
+
   if attempt.reason_to_set_aside(outcome, @max_attempts) is some(problem)
       and @has_room_for(attempt.keys.first) {
     @progress.put_on_list(attempt.keys.first, problem.text())
@@ -236,6 +296,11 @@ pub fn Schedule.status(self) -> Status {
     if @progress.is_in_run(key) and result.place.checkpoint().has_passed(key) {
       @progress.was_finished(key)
     }
+  }
+
+  // A stop is only left out if no key, listed or not, is still to be tried.
+  claim if result.stop != @stop {
+    @waiting.is_empty() and @running.is_empty() and result.place.reached is :end
   }
 
   stop = if @has_tried_everything() { none } else { @stop }
