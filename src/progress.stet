@@ -56,10 +56,10 @@ pub fn Place.checkpoint(self) -> Checkpoint {
 
 // Only the gaps are kept, so this stays small however far the work gets ahead of a stuck range.
 pub type Progress {
-  pub readonly keys: Range?,              // all that this run set out to do,
-  pub readonly listed_before: List<Int>,  // along with these
-  pub readonly set_aside: Map<Int, Text>,
-  pub readonly pending: List<Range>,  // neither finished nor set aside
+  pub readonly keys: Range?,               // those that this run set out to go through
+  pub readonly listed_before: List<Int>,   // those that it set out to try again
+  pub readonly set_aside: Map<Int, Text>,  // the list as it is now
+  pub readonly pending: List<Range>,       // neither finished nor set aside
   finished: ProofOnly<List<Range>> = proof_only([]),
 }
   // Until a key is finished, it's either pending or listed, and never both.

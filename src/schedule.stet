@@ -83,11 +83,11 @@ pub fn Schedule.new(
   }
 
   progress = Progress.new(keys, listed)
-  waiting = listed.keys()
-      .sorted()
-      .map(key => Attempt { action: :update, keys: Range.of_key(key), is_listed: true })
-    + progress.pending.map(stretch => Attempt { action: :measure, keys: stretch })
-  Schedule { workers, max_attempts, max_set_aside, progress, throttle, waiting }
+  retries = listed.keys()
+    .sorted()
+    .map(key => Attempt { action: :update, keys: Range.of_key(key), is_listed: true })
+  measures = progress.pending.map(stretch => Attempt { action: :measure, keys: stretch })
+  Schedule { workers, max_attempts, max_set_aside, progress, throttle, waiting: retries + measures }
 }
 
 fn Schedule.has_tried_everything(self) -> Bool { @waiting.is_empty() and @running.is_empty() }
