@@ -28,8 +28,8 @@ None.
   piece is tried. The range's timeouts count against the key, but it always gets one try alone.
 - Before a new key is set aside, it's looked up as for a split, to see that it has a row.
 - If a key's attempts fail in different ways, the last one decides whether it's set aside.
-- A listed key only leaves the list when its update is confirmed, even if that's of no rows. So one whose
-  row has been deleted stays for as long as the whole table is locked.
+- By rule 4, a listed key only leaves the list when its update is confirmed, even if that's of no rows.
+  So one whose row has been deleted stays for as long as the whole table is locked.
 - A listed key that fails in any other way than for its data or by timing out, as in an outage, is
   retried or ends the run as any range does. It stays listed, with the reason that it had.
 - Listed keys are started before any new range, but the other workers don't wait for them to end. Each

@@ -2,7 +2,7 @@
 
 Fills in a column of a large, live PostgreSQL table. It updates several ranges of keys at once,
 pauses while any replica lags, splits ranges that time out, and saves a checkpoint from which a
-restart skips no row.
+restart skips no row. It can set bad rows aside, and come back for them.
 
 ## Running it
 
@@ -33,6 +33,7 @@ the `--state` folder, so give each job its own. A row may be updated more than o
 | `--batch N` | 1000 | How many rows go in a range, however far apart their keys are |
 | `--timeout TIME` | 10s | A range that takes longer is split at its middle row, and both halves are tried |
 | `--attempts N` | 10 | How often to try a single key that times out, a split that fails, or a range during an outage |
+| `--set-aside N` | 0 | How many keys that can't be updated the job may list and carry on past, up to 10,000 |
 | `--max-lag TIME` | 5s | No new work starts while a replica is further behind |
 | `--lag-interval TIME` | 1s | How often each replica is asked |
 | `--lag-timeout TIME` | 2s | A replica that takes longer to answer counts as lagging |
@@ -50,11 +51,53 @@ have one key, or that has no rows, is retried as a single key is.
 
 Retries wait 1s, 2s, 4s and so on, up to a minute, while the other workers carry on. When a key or a
 range has used up its attempts, or the database refuses to measure or update a batch, the run winds
-down, saves its place and names those keys, or the one key that their rows have.
+down, saves its place and names those keys, or the one key that their rows have. With `--set-aside`,
+it may carry on instead, as below.
 
-It exits with 0 only when the backfill is complete. It exits with 1 if it failed, with 2 for a mistake
-in its options, settings or state folder, and by the signal if it was stopped. Progress goes to
-standard error.
+A run exits with 0 only when the backfill is complete. It exits with 1 if it failed, with 2 for a
+mistake in its options, settings or state folder, with 3 if only keys that are set aside are left, and
+by the signal if it was stopped. Progress goes to standard error.
+
+## Carrying on past bad rows
+Run the job with room for some bad keys. It does all that it can, and exits with 3:
+
+    $ out/backfill orders --set 'cents = amount::int' --state orders-cents --set-aside 100
+    incomplete: 99,998 rows updated, 2 keys set aside
+
+Look at what's left:
+
+    $ out/backfill --status orders-cents
+    orders: reached the end
+    key 19997: a value is invalid (SQLSTATE 22P02)
+    key 39994: timed out
+
+Mend those rows, or wait for their locks to go:
+
+    $ psql "$DATABASE_URL" -c "update orders set amount = '0' where id = 19997"
+
+Run it again. It only tries the keys that are left:
+
+    $ out/backfill orders --set 'cents = amount::int' --state orders-cents --set-aside 100
+    complete: 2 rows updated
+
+**What's set aside.** With `--set-aside` above 0, a range that's refused for its data (SQLSTATE
+classes 21, 22, 23, 54 and P0) is split as one that timed out is. A key that's refused on its own is
+set aside without a retry, and so is one that uses up its attempts by timing out. The log says
+`set aside key K: REASON`. Any other failure is handled as it is without the option, and so is one in
+a range that has no rows. If the list already has N keys or more, a new one ends the run with 1. N may
+change between runs.
+
+**Coming back.** The state folder keeps the list, and the key that the job has reached: the lowest
+that's neither finished nor set aside. The checkpoint stays at or below every listed key, and the
+progress log gives both whenever there's a list. A restart tries the listed keys first, with fresh
+attempts, and carries on from the key reached. A key leaves the list once its update succeeds, as it
+also does if its row has been deleted or no longer matches `--where`. If it's refused for its data
+again, or uses up its attempts by timing out, it stays and the run goes on, whatever N is.
+
+**`--status FOLDER`** prints what was last saved: `TABLE: complete`, `TABLE: reached key K` or
+`TABLE: reached the end`, and then each listed key, lowest first. It needs no database, changes
+nothing, and works during a run. It exits with 0, or with 2 if the checkpoint is missing or damaged,
+or if it's given anything else.
 
 ## Limits
 - Rows that are added or given another key during a job are the application's to fill in.
@@ -68,19 +111,28 @@ standard error.
 ## What's proved
 **The checkpoint never passes a key that isn't finished.**
 - The halves of a split cover exactly the original keys, with no overlap, whatever the database says
-  of their rows. The schedule never drops an unfinished key.
+  of their rows. The schedule never drops an unfinished key, other than by listing it.
 - When an update of several keys times out, the schedule queues a search for their middle row. If that
   finds rows of several keys, it cuts beside the middle key, which joins the side with fewer rows.
   Finding that row and counting the others is only tested.
 - The checkpoint is the lowest key that isn't finished. A range is only finished when the update of
   exactly that range is confirmed, and it's only confirmed once its transaction has committed.
-- A run takes all the keys from the loaded checkpoint on, within the bounds that the table reports,
-  and it only saves its own schedule's checkpoints. Without a run, the job is only saved as complete
-  if no such key is left.
-- A backfill exits with 0 only if it's complete, and that has been saved.
+- A run takes the loaded list, and all the keys from the key reached on, within the bounds that the
+  table reports. It only saves its own schedule's places. Without a run, the job is only saved as
+  complete if no such key is left.
+- A run exits with 0 only if the job is complete, and that has been saved.
 - A save is only reported once the file has been durably written. What it wrote reads back as the
-  same checkpoint, and is refused if it's for another job or another table. Nothing else writes to
-  files, apart from making and locking the state folder.
+  same checkpoint, list and key reached, and is refused if it's for another job or another table.
+  Nothing else writes to files, apart from making and locking the state folder.
+
+**A key that's set aside isn't forgotten.**
+- In each place that's saved, every key of the run below the key reached is finished or listed. A key
+  only leaves the list when its update is confirmed.
+- The checkpoint never passes a listed key, and a job that has one is never complete.
+- A run only adds a key to the list after an update of just that key has failed, and only if the list
+  then has at most `--set-aside` keys. That it was the right kind of failure is only tested.
+- A restart queues each listed key by itself, with fresh attempts. That they go first is only tested.
+- `--status` uses no network and changes no file. What it prints is only tested.
 
 **No work is handed out once lag or a stop has been noticed.**
 - The schedule starts nothing unless each replica's latest answer is recent and within the limit, and
@@ -122,11 +174,16 @@ standard error.
 - That a job's identity includes its host, port and database, and that two tables of the same name
   are told apart.
 - That a repeated option is refused, and so is `--no-replicas` if REPLICAS_URL is set.
-- That the gaps between keys don't change which rows are tried together, or how often.
+- That the gaps between keys don't change which rows are tried together, or how often. With
+  `--set-aside`, a bad key with a gap beside it may get one more try, so that it has failed on its own.
+- That a run with `--set-aside` gets past every bad key that it has room for, lists no key without a
+  row, and only exits with 3 once it has tried each listed key.
 - That replicas are asked on time, that a run ends, and how retries are paced.
-- That a restart finishes the job after a kill, a power cut, a failing disk or a lost call.
+- That a restart finishes the job after a kill, a power cut, a failing disk or a lost call, or leaves
+  just the bad keys, on the list.
 
 ## What's checked as it runs
 At the start of each run it checks that the key is an integer with no nulls, that row-level security
 hides no rows of the table that's named, and that no other run is using the state folder. It also
-checks that each batch's end and each middle row is within the keys that the database was asked about.
+checks that each batch's end and each middle row is within the keys that the database was asked about,
+and that a key isn't already finished when it's set aside.
