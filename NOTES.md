@@ -1,7 +1,10 @@
 # Notes
 
 ## Open questions
-None.
+- Should `--resume-at` be able to skip rows? Its ticket allows any KEY, but one beyond the key reached
+  would pass keys that aren't finished, against rules 1, 6 and 8 and SPEC.md. So for now it's refused
+  with 2, unless every key that it passes is listed. This also means that a KEY that was too low can't
+  be taken back, which only costs repeated work.
 
 ## Rules that must always hold
 1. The checkpoint never passes a range that isn't finished, however many later ranges are.
@@ -17,10 +20,17 @@ None.
    key on the saved list.
 9. The checkpoint never passes a listed key, and a job that has one is never complete.
 10. A key is only set aside once it has failed on its own, and no run adds one beyond `--set-aside`.
+11. `--resume-at` only exits with 0 once the place that it printed is safely on disk.
+12. After `--resume-at`, the folder still belongs to the same job and the same table.
+13. When `--resume-at` exits with 2, it has created and changed nothing.
 
 ## Other rules
 - A run covers the listed keys, and the keys from the one reached to the highest that the table had when
-  that run began. Once a job has reached the end, its runs only cover the listed keys.
+  that run began. While a job is at the end, its runs only cover the listed keys.
+- `--resume-at` sets the key reached to KEY itself, even if KEY is listed or is outside the table's
+  keys. The next run then also covers the rows from KEY on that were added after the job had ended.
+- If `--resume-at` can't lock the folder or read the checkpoint, it exits with 2. If it exits with 1 or
+  is killed, the folder has either the old place or the new one, and it can be run again.
 - A key that uses up its attempts and can't be set aside ends the run, since a restart would repeat all
   the work that was done beyond it.
 - To fail on its own, a key has to fail in an update of just that key. So with `--set-aside`, a wider
@@ -64,12 +74,14 @@ None.
 - A checkpoint is refused if the name now leads to another table, as in another schema or after a dump
   and restore. If it really holds the same rows, remove `table_id` from checkpoint.json to resume.
   This is checked when a run begins, so don't swap the table while one is going.
-- A job that's complete stays complete. To run it again, delete its state folder.
+- A job that's complete stays complete, until `--resume-at` gives it a key to carry on from. To run all
+  of it again, delete its state folder.
 - `--set`, `--where` and the table's triggers run in the time zone that the server gives this user,
   as in psql. Dates, floats and bytes are always turned into text in Postgres's default formats.
 - The table's and the key's names are case-sensitive, and the table's may be `schema.name`.
 - Each update waits for the database's disk, even if `synchronous_commit` is off. It only waits for a
-  standby if the database is set to. If a failover or a restore loses commits, start the job over.
+  standby if the database is set to. A run doesn't notice if a failover or a restore loses commits, so
+  the operator has to move the job back with `--resume-at`.
 - If the database can't be reached at the start, the run fails at once, with no retries.
 - The limit on workers also applies to the default of 4, and to a job that's already complete. If the
   user may not see other users' sessions, their parallel workers and logical replication count as
