@@ -15,7 +15,7 @@ pub fn Checkpoint.has_passed(self, key: Int) -> Bool {
   }
 }
 
-// The lowest key that's neither finished nor set aside.
+// Where a job carries on. Every key below it is finished or set aside.
 pub type Reached = key(Int) | end
 
 pub spec fn Reached.is_beyond(self, key: Int) -> Bool {
@@ -52,6 +52,42 @@ pub fn Place.checkpoint(self) -> Checkpoint {
   var keys_left = @set_aside.keys()
   if @reached is :key(key) { keys_left.push(key) }
   :resume_at(keys_left.min() else return :complete)
+}
+
+// Whether a restart from here would leave this key alone.
+pub spec fn Place.is_done_with(self, key: Int) -> Bool {
+  @reached.is_beyond(key) and not @set_aside.has(key)
+}
+
+pub data WouldSkip { key: Int }
+
+// Returns this place with `start` as the key reached. Fails if that would skip a key.
+pub fn Place.resumed_at(self, start: Int) -> Place {
+  claim if succeeds {
+    result.reached == :key(start) and identical(result.set_aside, @set_aside)
+  }
+
+  // Whatever the operator asks for, a key that was still to be done is still to be done.
+  claim if succeeds {
+    every key: Int {
+      if result.checkpoint().has_passed(key) or result.is_done_with(key) { @is_done_with(key) }
+    }
+  }
+
+  // It's refused for no other reason.
+  claim if fails {
+    any key: Int {
+      key < start and not @reached.is_beyond(key) and not @set_aside.has(key)
+    }
+  }
+
+  if @reached is :key(reached) {
+    for key in reached..start {
+      if not @set_aside.has(key) { fail WouldSkip { key } }
+    }
+  }
+
+  Place { reached: :key(start), set_aside: @set_aside }
 }
 
 // Only the gaps are kept, so this stays small however far the work gets ahead of a stuck range.

@@ -65,3 +65,28 @@ test "the key reached skips the listed keys, which stay listed until they're fin
   progress.finish(range(3, 3))
   expect progress.place() == Place { reached: :end, set_aside: Map.of_pairs([(11, "c")]) }
 }
+
+test "a job can be moved back to any key, and keeps its list" {
+  set_aside = each(Map<Int, Text>(), Map<Int, Text>.of_pairs([(9, "a"), (3, "b")]))
+  place = Place { reached: each(Reached.end, :key(7), :key(Int.max_value())), set_aside }
+  start = each(Int.min_value(), 3, 5, 7)
+  expect place.resumed_at(start) == Place { reached: :key(start), set_aside }
+}
+
+test "every key is back from the end" {
+  expect Place { reached: :end }.resumed_at(Int.max_value()).checkpoint()
+    == :resume_at(Int.max_value())
+}
+
+test "a job can't be moved past a key that it hasn't done" {
+  reached = each(Int.min_value(), 7)
+  expect Place { reached: :key(reached) }.resumed_at(each(8, Int.max_value())) fails WouldSkip {
+    key: reached,
+  }
+}
+
+test "it can be moved past listed keys, which a restart tries anyway" {
+  place = Place { reached: :key(7), set_aside: Map.of_pairs([(8, "a"), (7, "b"), (10, "c")]) }
+  expect place.resumed_at(9) == Place { ..place, reached: :key(9) }
+  expect place.resumed_at(each(10, 11)) fails WouldSkip { key: 9 }
+}
