@@ -8,6 +8,8 @@ pub port Checkpoints {
   save(place: Place) keeps within forever -> saved | failed(Text)
 }
 
+pub data CantSave { reason: Text }
+
 // This is all one file, so that a kill can't leave the key reached without the list behind it.
 data Saved {
   job: Job,
@@ -26,6 +28,14 @@ fn Saved.place(self) -> Place {
 }
 
 fn Saved.is_consistent(self) -> Bool { @place().checkpoint() == @checkpoint }
+
+fn Saved.of(job: Job, table_id: TableId?, place: Place) -> Saved {
+  claim result.job == job and result.table_id == table_id
+  claim result.is_consistent() and result.place() == place
+
+  listed: Place? = if place.set_aside.is_empty() { none } else { place }
+  Saved { job, checkpoint: place.checkpoint(), table_id, listed }
+}
 
 pub type Unusable = in_use | damaged(Text) | other_job(Job) | other_table
 
@@ -59,6 +69,51 @@ pub fn look_in(folder: Path) -> (Job, Place)? {
   (saved.job, saved.place())
 }
 
+// This creates nothing, so it fails if the folder is missing.
+fn lock_folder(folder: Path) -> io.Lock {
+  io.lock("{folder}/", wait: 0s) catch io.Error { reason: :busy, .. } { fail Unusable.in_use }
+}
+
+// Makes `key` the key reached of whichever job is in the folder, and returns what it saved. Returns
+// none if the job has never run.
+pub fn resume_at(folder: Path, key: Int) -> (Job, Place)? {
+  // It takes the lock before it reads, so that it can't start from a place that a run has left.
+  claim before read_saved(file) {
+    lock_folder(folder) returned _ and identical(file, file_in(folder))
+  }
+
+  // It writes back the job and the table that it read, with a place that skips no key.
+  claim before io.save(path, contents, is_durable) {
+    is_durable
+      and last read_saved(path) returned some(saved)
+      and saved.place().resumed_at(key) returns place
+      and json.spells(contents, Saved.of(saved.job, saved.table_id, place))
+  }
+
+  // It only returns that place, and only once it's safely on the disk.
+  claim if succeeds and result is some((job, place)) {
+    io.save returned _
+      and last read_saved(_) returned some(saved)
+      and saved.job == job
+      and saved.place().resumed_at(key) returns resumed
+      and identical(resumed, place)
+  }
+
+  // A refusal leaves the disk as it was.
+  claim if io.save called { fails CantSave or (succeeds and result is not none) }
+  claim never uses files except [files.read, lock_folder, io.save]
+
+  _lock = lock_folder(folder) catch io.Error { reason: :missing, .. } { return none }
+  file = file_in(folder)
+  saved = try read_saved(file)
+  place = saved.place().resumed_at(key)
+  io.save(file, json.encode(Saved.of(saved.job, saved.table_id, place))) catch e {
+    fail CantSave { reason: "{e}" }
+  }
+
+  (saved.job, place)
+}
+
 // A job's state folder, which no other run can open while this value lasts.
 pub type StateFolder { file: Path, job: Job, table_id: TableId, lock: io.Lock }
 
@@ -66,11 +121,7 @@ pub fn StateFolder.open(folder: Path, take job: Job, take table_id: TableId) -> 
   claim if succeeds { result.job == old job and result.table_id == old table_id }
 
   io.make_folders(folder)
-  lock = io.lock("{folder}/", wait: 0s) catch io.Error { reason: :busy, .. } {
-    fail Unusable.in_use
-  }
-
-  StateFolder { file: file_in(folder), job, table_id, lock }
+  StateFolder { file: file_in(folder), job, table_id, lock: lock_folder(folder) }
 }
 
 spec fn Saved.belongs_in(self, folder: StateFolder) -> Bool {
@@ -113,8 +164,7 @@ fn StateFolder.contents_for(self, place: Place) -> Saved {
   claim result.job == @job and result.table_id == @table_id
   claim result.is_consistent() and result.place() == place
 
-  listed: Place? = if place.set_aside.is_empty() { none } else { place }
-  Saved { job: @job, checkpoint: place.checkpoint(), table_id: @table_id, listed }
+  Saved.of(@job, @table_id, place)
 }
 
 pub StateFolder is Checkpoints {

@@ -1,5 +1,6 @@
 import system { FakeDisk }
 import ./fakes { at_key, complete }
+import ./progress { WouldSkip }
 
 with Fs, Disk, FileInfo, FileControl = FakeDisk.new()
 
@@ -96,4 +97,60 @@ test "a save that fails says why" {
   }
 
   expect load_for(orders) is none
+}
+
+test "a job that's told where to carry on is saved there, or else left as it was" (
+  place: Place,
+  key: Int,
+) {
+  save_for(orders, place)
+  resumed = Place { ..place, reached: :key(key) }
+  printed = resume_at("state", key) catch WouldSkip(_) {
+    expect place.reached is :key(reached) and reached < key
+    expect load_for(orders) == place
+    return
+  }
+
+  Disk.restart(each(0..3))  // The power fails.
+  expect printed == (orders, resumed) and load_for(orders) == resumed
+}
+
+test "it's still the same job on the same table" {
+  job = Job { ..orders, key: "number", condition: "cents is null" }
+  save_for(job, complete)
+  _ = resume_at("state", 5)
+  expect load_for(job) == at_key(5)
+  expect load_for(orders) fails Unusable.other_job(_)
+  expect StateFolder.open("state", job, TableId { ..orders_id, oid: 16403 })
+    .load() fails Unusable.other_table
+}
+
+test "a file with no table id isn't given one" {
+  io.make_folders("state")
+  io.save("state/checkpoint.json", json.encode(Saved { job: orders, checkpoint: :complete }))
+  _ = resume_at("state", 5)
+  expect read_saved("state/checkpoint.json") == Saved { job: orders, checkpoint: :resume_at(5) }
+}
+
+test "a job that has never run can't be told where to carry on, and nothing is created" {
+  has_folder = each(true, false)
+  if has_folder { io.make_folders("state") }
+  expect resume_at("state", 5) is none
+  expect Fs.files.is_empty() and io.exists("state") == has_folder
+}
+
+test "nor can one that's running" {
+  save_for(orders, at_key(500))
+  running = StateFolder.open("state", orders, orders_id)
+  expect resume_at("state", 5) fails Unusable.in_use
+  expect running.load() == at_key(500)
+}
+
+test "a new place that can't be saved is told apart from an old one that can't be read" {
+  save_for(orders, at_key(500))
+  Fs.read.answer_next(:failed(:denied))
+  expect resume_at("state", 5) fails io.Error { reason: :denied, .. }
+  Fs.free_bytes = 0
+  expect resume_at("state", 5) fails CantSave { .. }
+  expect load_for(orders) == at_key(500)
 }

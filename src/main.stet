@@ -10,12 +10,12 @@ import system
 import tasks
 import server/db
 import ./attempts { Problem }
-import ./checkpoints { Checkpoints, StateFolder, Unusable }
+import ./checkpoints { CantSave, Checkpoints, StateFolder, Unusable }
 import ./database { Replicas, Table }
 import ./job { Job }
 import ./postgres { PostgresReplicas, PostgresTable, WithoutUtcNotice }
 import ./progress { Place }
-import ./runner { CantSave }
+import ./runner
 import ./schedule { Count, Status }
 
 // Only the runner's guarded paths reach the table or the checkpoint.

@@ -3,7 +3,7 @@
 import system
 import tasks
 import ./attempts { Attempt, Outcome, Problem }
-import ./checkpoints { Checkpoints }
+import ./checkpoints { CantSave, Checkpoints }
 import ./database { Replicas, Table }
 import ./progress { Place, Progress }
 import ./ranges { Range }
@@ -25,8 +25,6 @@ pub data Settings {
   lag_interval: Duration,  // between a replica's answer and the next question
   lag_timeout: Duration,
 }
-
-pub data CantSave { reason: Text }
 
 shared port Board = Schedule { next_step, record_outcome, record_lag, wind_down, status }
 
