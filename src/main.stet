@@ -14,14 +14,22 @@ import ./checkpoints { CantSave, Checkpoints, StateFolder, Unusable }
 import ./database { Replicas, Table }
 import ./job { Job }
 import ./postgres { PostgresReplicas, PostgresTable, WithoutUtcNotice }
-import ./progress { Place }
+import ./progress { Place, WouldSkip }
 import ./runner
 import ./schedule { Count, Status }
 
-// Only the runner's guarded paths reach the table or the checkpoint.
+// Only the runner's guarded paths reach the table or the checkpoint, apart from --resume-at.
 claim never uses PostgresTable.update except [runner.backfill]
 claim never uses StateFolder.save except [runner.backfill]
-claim never uses files except [files.read, StateFolder.open, StateFolder.save]
+
+claim never uses files except [
+  files.read,
+  StateFolder.open,
+  StateFolder.save,
+  checkpoints.resume_at,
+]
+
+claim never uses checkpoints.resume_at except [resume_at]
 
 // The connection pool has room for little more than this.
 type Workers = Int where 1 <= it <= 1000
@@ -31,6 +39,7 @@ type Time = Duration where it > 0s, "has to be more than 0s"
 // Fills in a column of a large, live Postgres table, a few ranges of keys at a time.
 // DATABASE_URL names the database, and REPLICAS_URL lists its replicas.
 // A run needs TABLE, --set and --state. To see what's left of a job, give --status alone.
+// To move a job back, as after a failover, give just --state and --resume-at.
 data Options {
   table: Text?,
   assignments: Text?,       // what to set, as in "cents = price * 100"
@@ -47,6 +56,7 @@ data Options {
   lag_timeout: Time = 2s,   // a replica that takes longer to answer is lagging
   no_replicas: Bool,        // the database has no replicas to watch
   status: cli.File?,        // print what was last saved in this state folder, and run nothing
+  resume_at: Int?,          // have the next run carry on from this key, and run nothing
 }
 
 Options is cli.Cli {
@@ -55,7 +65,8 @@ Options is cli.Cli {
   state as "--state FOLDER",
   condition as "--where SQL",
   key as "--key COLUMN",
-  status as "--status FOLDER"
+  status as "--status FOLDER",
+  resume_at as "--resume-at KEY"
 }
 
 data Addresses { primary: settings.Postgres, replicas: List<settings.Postgres> }
@@ -271,16 +282,55 @@ fn show_status(folder: cli.File) -> u8 {
   0
 }
 
-// The arguments are counted, since Options can't tell a default from the same value typed out.
-fn is_status_alone() -> Bool {
+fn resume_at(options: Options, key: Int) -> u8 {
+  claim never uses network
+  claim never uses files except [checkpoints.resume_at]
+  claim before checkpoints.resume_at(_, given) { given == key }
+
+  // It succeeds just when it prints a place, and only prints one that has been saved.
+  claim (result == 0) == (print_place called)
+  claim before print_place(table, place) {
+    last checkpoints.resume_at returned some((job, saved))
+      and table == job.table
+      and identical(place, saved)
+  }
+
+  claim if result == 2 { io.save never called }
+
+  folder = options.state else return report_misuse("--resume-at needs --state")
+  if not has_only(["--state", "--resume-at"]) {
+    return report_misuse("--resume-at takes no table and no option but --state")
+  }
+
+  saved = checkpoints.resume_at(folder.path(), key) catch failure {
+    return match failure {
+      io.Error(e) => report(2, "can't read the checkpoint: {e}")
+      Unusable(why) => report(2, "can't use the state in {folder.text()}: {why}")
+      WouldSkip(e) => report(
+        2,
+        "--resume-at can't move the job past key {e.key}, which it hasn't finished. As it is, the next run covers key {key} too.",
+      )
+      CantSave(e) => report(1, "can't save the checkpoint: {e.reason}")
+    }
+  }
+
+  (job, place) = saved else return report(2, "there's no checkpoint in {folder.text()}")
+  print_place(job.table, place)
+  0
+}
+
+// Whether the command line has nothing but these options, which it's known to have. The arguments
+// are counted, since Options can't tell a default from the same value typed out. Each option is two
+// arguments, or one if it's written as --name=value.
+fn has_only(names: [Str]) -> Bool {
   arguments = Env.args()
-  arguments.size == 1 or (arguments.size == 2 and arguments[0] == "--status")
+  arguments.size == names.size + names.count(name => arguments.any(argument => argument == name))
 }
 
 fn main() -> u8 {
   // The run gets the options that were typed, and succeeds only if the backfill is complete.
   claim before backfill(options, _, _, _) { cli.read<Options> returned options }
-  claim if result == 0 and not show_status called {
+  claim if result == 0 and not show_status called and not resume_at called {
     any backfill(_, _, _, _) returned status { status.place.checkpoint() is :complete }
   }
 
@@ -289,14 +339,25 @@ fn main() -> u8 {
     if options.status is none { show_status never called } else { backfill never called }
   }
 
+  // So it is with --resume-at, unless it's refused. It gets the key that was typed.
+  claim every cli.read<Options> returned options {
+    if options.resume_at is none { resume_at never called } else { backfill never called }
+  }
+
+  claim before resume_at(_, key) {
+    last cli.read<Options> returned options and options.resume_at == key and options.status is none
+  }
+
   options = cli.read<Options>("backfill", reject_repeats: true) catch e { return cli.report(e) }
   if options.status is some(folder) {
-    if not is_status_alone() {
+    if not has_only(["--status"]) {
       return report_misuse("--status takes no table and no other option")
     }
 
     return show_status(folder)
   }
+
+  if options.resume_at is some(key) { return resume_at(options, key) }
 
   // This is long enough for the running statements to end or be canceled, and for the last save.
   grace = options.timeout + 10s + runner.save_timeout

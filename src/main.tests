@@ -2,7 +2,8 @@
 import sql
 import unix
 import server/scenarios {
-  CommandResult, read_file, run_command, set_peer, start_command, wait, wait_for, write_file,
+  CommandResult, main_host, read_file, run_command, set_peer, start_command, wait, wait_for,
+  write_file,
 }
 import server/test_db
 
@@ -603,5 +604,116 @@ test "a --set that names no column splits nothing and lists nothing" with scenar
     expect result.stderr.lines().last()
       == "backfill: gave up on keys 10 to 60: no such column (SQLSTATE 42703). Run the same command to resume at key 10."
     expect run_command("--status state").stdout == "orders: reached key 10\n"
+  })
+}
+
+const at_19001 = `"checkpoint":{"resume_at":19001}` + with_id
+
+const two_listed = `"checkpoint":{"resume_at":19997}`
+  + with_id
+  + `,"listed":{"reached":"end","set_aside":[[19997,"a value is invalid (SQLSTATE 22P02)"],[39994,"timed out"]]}`
+
+const two_lines = "key 19997: a value is invalid (SQLSTATE 22P02)\nkey 39994: timed out\n"
+
+test "--resume-at makes its key the one reached, and prints what --status then does"
+    with scenarios {
+  scenarios.run(main, autostart: false, () => {
+    (table, rest, key, list) = each<(Text, Text, Int, Text)>(
+      ("orders", at_19001, 12000, ""),
+      ("orders", at_19001, 19001, ""),
+      ("billing.orders", `"checkpoint":"complete"` + with_id, Int.min_value(), ""),
+      ("orders", `"checkpoint":"complete"`, Int.max_value(), ""),
+      ("orders", two_listed, 30000, two_lines),
+      ("orders", two_listed, 19997, two_lines),
+      ("orders", two_listed, -1, two_lines),
+    )
+    _ = write_state(table, rest)
+    printed = CommandResult { stdout: "{table}: reached key {key}\n{list}" }
+    expect run_command(
+      each(
+        "--state job --resume-at {key}",
+        "--resume-at={key} --state job",
+        "--state=job --resume-at={key}",
+      )
+    ) == printed
+    expect run_command("--status job") == printed
+  })
+}
+
+// Returns the complaint of a command that has to end with 2, and leave every file as it was.
+fn refusal_of(arguments: Str) -> Text {
+  before = main_host().edit_disk(disk => (disk.files, disk.folders))
+  result = run_command(arguments)
+  expect result.exit_code == 2 and result.stdout == ""
+  expect main_host().edit_disk(disk => (disk.files, disk.folders)) == before
+  result.stderr
+}
+
+test "--resume-at won't skip keys that the job hasn't done" with scenarios {
+  scenarios.run(main, autostart: false, () => {
+    _ = write_state("orders", at_19001)
+    key = each(19002, Int.max_value())
+    expect refusal_of("--state job --resume-at {key}")
+      == "backfill: --resume-at can't move the job past key 19001, which it hasn't finished. As it is, the next run covers key {key} too.\n"
+  })
+}
+
+test "--resume-at needs a whole number that fits a bigint" with scenarios {
+  scenarios.run(main, autostart: false, () => {
+    _ = write_state("orders", `"checkpoint":"complete"`)
+    key = each(
+      "5,000",
+      "5_000",
+      "5.0",
+      "5e3",
+      "0x10",
+      "end",
+      `""`,
+      "",
+      "9223372036854775808",
+      "-9223372036854775809",
+      "5 --resume-at 6",
+    )
+    expect refusal_of("--state job --resume-at {key}").contains("--resume-at")
+  })
+}
+
+test "--resume-at needs --state, and is refused beside anything else, even a default"
+    with scenarios {
+  scenarios.run(main, autostart: false, () => {
+    _ = write_state("orders", at_19001)
+    expect refusal_of("--resume-at 5000") == "backfill: --resume-at needs --state (see --help)\n"
+    expect refusal_of(each("--status job --resume-at 5000", "--status=job --resume-at=5000"))
+      == "backfill: --status takes no table and no other option (see --help)\n"
+
+    own = each("--state job --resume-at 5000", "--state=job --resume-at=5000")
+    extra = each("--workers 2", "--workers=4", "orders", "--no-replicas", "orders --set cents=1")
+    expect refusal_of(each("{own} {extra}", "{extra} {own}"))
+      == "backfill: --resume-at takes no table and no option but --state (see --help)\n"
+  })
+}
+
+test "--resume-at ends with 2 if there's no checkpoint, or a damaged one" with scenarios {
+  scenarios.run(main, autostart: false, () => {
+    resume = "--state job --resume-at 12000"
+    expect refusal_of(resume) == "backfill: there's no checkpoint in job\n"
+
+    write_file("job/notes", "")
+    expect refusal_of(resume) == "backfill: there's no checkpoint in job\n"
+    expect refusal_of("--state job/notes --resume-at 12000").contains("checkpoint")
+
+    write_file("job/checkpoint.json", "\{")
+    expect refusal_of(resume).contains("its checkpoint is damaged")
+  })
+}
+
+test "--resume-at ends with 1 if it can't save, and prints no place" with scenarios {
+  scenarios.run(main, autostart: false, () => {
+    contents = write_state("orders", at_19001)
+    main_host().edit_disk(disk => { disk.free_bytes = 0 })
+    result = run_command("--state job --resume-at 12000")
+    expect result.exit_code == 1 and result.stdout == ""
+    expect result.stderr.starts_with("backfill: can't save the checkpoint")
+    expect read_file("job/checkpoint.json") == contents
   })
 }
