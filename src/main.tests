@@ -2,8 +2,8 @@
 import sql
 import unix
 import server/scenarios {
-  CommandResult, main_host, read_file, run_command, set_peer, start_command, wait, wait_for,
-  write_file,
+  CommandResult, check_all_or_nothing, check_concurrent, main_host, read_file, run_command,
+  set_peer, start_command, wait, wait_for, write_file,
 }
 import server/test_db
 
@@ -715,5 +715,51 @@ test "--resume-at ends with 1 if it can't save, and prints no place" with scenar
     expect result.exit_code == 1 and result.stdout == ""
     expect result.stderr.starts_with("backfill: can't save the checkpoint")
     expect read_file("job/checkpoint.json") == contents
+  })
+}
+
+test "--resume-at saves all of the new place or none, through a kill, a power cut or a bad disk"
+    with scenarios {
+  scenarios.run(main, autostart: false, () => {
+    _ = write_state("orders", two_listed)
+    check_all_or_nothing("--state job --resume-at 12000", reads: ["--status job"])
+  })
+}
+
+// Otherwise the higher key could be saved over the lower, after both had been accepted.
+test "two uses of --resume-at at the same time take turns" with scenarios {
+  scenarios.run(main, autostart: false, () => {
+    _ = write_state("orders", at_19001)
+    check_concurrent(
+      "--state job --resume-at 12000",
+      "--state job --resume-at 5000",
+      reads: ["--status job"],
+      busy: ["another run is using it"],
+    )
+  })
+}
+
+test "--resume-at is turned away while a run is using the folder" with scenarios {
+  with_replica(() => {
+    set_peer("replica", :down)
+    process = start_command(command)
+    wait(5s)
+    expect refusal_of("--state state --resume-at 5")
+      == "backfill: can't use the state in state: another run is using it\n"
+
+    set_peer("replica", :ok)
+    expect process.wait_for_exit(1m) == 0
+  })
+}
+
+test "the next run carries on from any key, even one with no row or too large for the column"
+    with scenarios {
+  with_database(() => {
+    expect run_command("{command} --no-replicas").exit_code == 0
+    (key, rows) = each((40, 3), (41, 2), (Int.min_value(), 6), (Int.max_value(), 0))
+    execute("update orders set cents = null where id >= {key}::bigint")
+    expect run_command("--state state --resume-at {key}").stdout == "orders: reached key {key}\n"
+    expect run_command("{command} --no-replicas").stdout == "complete: {rows} rows updated\n"
+    expect rows_left() == 0
   })
 }

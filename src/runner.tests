@@ -769,3 +769,34 @@ test "through any rounds of running and mending, only keys that failed alone are
   Rows.locked.clear()
   expect backfill(Checkpoints.saved, settings).place == complete and Rows.unfilled().is_empty()
 }
+
+type NearKey = Int where 0 <= it <= 41  // The rows' keys are from 1 to 40.
+
+// The fake checks at each save that no row has been skipped.
+test "wherever a stopped job is told to carry on, no row is skipped and no lost one is left" (
+  gaps: [Few; 8],
+  is_bad: [Bool; 8],
+  stop_after: Tenths,
+  first_lost: NearKey,
+) {
+  Rows.keys = List.filled_by(8, at => gaps[..at + 1].sum())
+  Rows.time_per_row = 200ms
+  for at, key in Rows.keys {
+    if is_bad[at] { Rows.refused.add(key) }
+  }
+
+  settings = Settings { ..usual, batch_rows: 2, replicas: [], max_set_aside: 8 }
+  stopped = tasks.cancel_when(
+    () => backfill(none, settings),
+    () => sim.sleep(100ms * stop_after),
+  ) catch Problem(_) {
+    // It was stopped before any work began, so there's no place to move.
+    expect stop_after == 0 and Checkpoints.saved is none
+    return
+  }
+
+  Rows.filled.retain(key => key < first_lost)
+  place = stopped.place.resumed_at(first_lost) catch _ { stopped.place }
+  Rows.refused.clear()
+  expect backfill(place, settings).place == complete and Rows.unfilled().is_empty()
+}
