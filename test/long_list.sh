@@ -16,6 +16,10 @@ run 3 "incomplete: 10,000 rows updated, 10,000 keys set aside"
 "$PROGRAM" --status state | sed -n 's/^key \([0-9]*\): .*/\1/p' > listed
 seq 1 2 20000 | cmp -s - listed || fail "it listed other keys"
 
+echo "--resume-at keeps all of them"
+"$PROGRAM" --state state --resume-at 20001 | sed -n 's/^key \([0-9]*\): .*/\1/p' > listed
+seq 1 2 20000 | cmp -s - listed || fail "it changed the list"
+
 echo "a restart goes through all of them, and completes the job once they're mended"
 sql "update orders set price = 1 where cents is null"
 run 0 "complete: 10,000 rows updated"
