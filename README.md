@@ -2,7 +2,8 @@
 
 Fills in a column of a large, live PostgreSQL table. It updates several ranges of keys at once,
 pauses while any replica lags, splits ranges that time out, and saves a checkpoint from which a
-restart skips no row. It can set bad rows aside, and come back for them.
+restart skips no row. It can set bad rows aside, and come back for them, and it can be moved back
+after a failover.
 
 ## Running it
 
@@ -87,8 +88,8 @@ set aside without a retry, and so is one that uses up its attempts by timing out
 a range that has no rows. If the list already has N keys or more, a new one ends the run with 1. N may
 change between runs.
 
-**Coming back.** The state folder keeps the list, and the key that the job has reached: the lowest
-that's neither finished nor set aside. The checkpoint stays at or below every listed key, and the
+**Coming back.** The state folder keeps the list, and the key that the job has reached: every
+lower one is finished or set aside. The checkpoint stays at or below every listed key, and the
 progress log gives both whenever there's a list. A restart tries the listed keys first, with fresh
 attempts, and carries on from the key reached. A key leaves the list once its update succeeds, as it
 also does if its row has been deleted or no longer matches `--where`. If it's refused for its data
@@ -98,6 +99,37 @@ again, or uses up its attempts by timing out, it stays and the run goes on, what
 `TABLE: reached the end`, and then each listed key, lowest first. It needs no database, changes
 nothing, and works during a run. It exits with 0, or with 2 if the checkpoint is missing or damaged,
 or if it's given anything else.
+
+## After a failover
+A failover can lose a job's last few commits, and the job won't notice. Stop any run, and look up the
+first row that's missing its value on the new primary:
+
+    $ psql "$DATABASE_URL" -Atc 'select min(id) from orders where cents is null'
+    97001
+
+Move the job back to that key:
+
+    $ out/backfill --state orders-cents --resume-at 97001
+    orders: reached key 97001
+
+Run the job's own command again. If the primary now has another host or port, first edit the job's
+`database` in orders-cents/checkpoint.json to match.
+
+    $ out/backfill orders --set 'cents = price * 100' --where 'cents is null' --state orders-cents
+    complete: 3,000 rows updated
+
+**`--state FOLDER --resume-at KEY`** makes KEY the key that the job has reached, and prints what
+`--status` would. It needs no database, and runs nothing. KEY is any bigint, written without commas, and
+needn't have a row. It also works on a job that has reached the end, and on one that's complete, which
+then isn't complete any more. Keys that are set aside stay listed with their reasons, on either side of
+KEY, so you can leave them out when you look for the first row.
+
+**It never skips work.** A KEY beyond the key reached is refused, unless all the keys that it would
+pass are listed. If the first row that's missing its value is that far on, just run the job.
+
+It exits with 0 once the new place is safely on disk, and with 1 if it can't save. It exits with 2, and
+creates and changes nothing, if KEY is refused, if the checkpoint is missing or damaged, if a run is
+using the folder, if there's no `--state`, or if it's given anything else.
 
 ## Limits
 - Rows that are added or given another key during a job are the application's to fill in.
@@ -115,7 +147,7 @@ or if it's given anything else.
 - When an update of several keys times out, the schedule queues a search for their middle row. If that
   finds rows of several keys, it cuts beside the middle key, which joins the side with fewer rows.
   Finding that row and counting the others is only tested.
-- The checkpoint is the lowest key that isn't finished. A range is only finished when the update of
+- A run's checkpoint is the lowest key that isn't finished. A range is only finished when the update of
   exactly that range is confirmed, and it's only confirmed once its transaction has committed.
 - A run takes the loaded list, and all the keys from the key reached on, within the bounds that the
   table reports. It only saves its own schedule's places. Without a run, the job is only saved as
@@ -123,7 +155,7 @@ or if it's given anything else.
 - A run exits with 0 only if the job is complete, and that has been saved.
 - A save is only reported once the file has been durably written. What it wrote reads back as the
   same checkpoint, list and key reached, and is refused if it's for another job or another table.
-  Nothing else writes to files, apart from making and locking the state folder.
+  Nothing else writes to files, apart from `--resume-at`, and making and locking the state folder.
 
 **A key that's set aside isn't forgotten.**
 - In each place that's saved, every key of the run below the key reached is finished or listed. A key
@@ -133,6 +165,16 @@ or if it's given anything else.
   then has at most `--set-aside` keys. That it was the right kind of failure is only tested.
 - A restart queues each listed key by itself, with fresh attempts. That they go first is only tested.
 - `--status` uses no network and changes no file. What it prints is only tested.
+
+**`--resume-at` skips no key.**
+- The place that it saves has KEY as the key reached, and the same list and reasons. Each key that was
+  still to be done still is, and a KEY is only refused as too high if that wouldn't be so.
+- It writes back the job and the table that it read, and only reads once it has locked the folder. That
+  it keeps the lock until it has saved is only tested.
+- It only exits with 0 once the place that it prints has been durably written. The wording of what it
+  prints is only tested.
+- It uses no network, and if it exits with 2, it has saved nothing. That taking the lock creates
+  nothing is only tested, and so is which command lines it refuses.
 
 **No work is handed out once lag or a stop has been noticed.**
 - The schedule starts nothing unless each replica's latest answer is recent and within the limit, and
@@ -160,6 +202,8 @@ or if it's given anything else.
 - They end at the calls to the database library, the disk and the clock. They don't read the SQL. A
   statement that has been allowed may still reach the server a little later, as when it has to
   connect first or the program is suspended just then.
+- They don't know which commits a failover lost. Rows below the KEY of `--resume-at` are taken to be
+  as the job left them.
 - They don't rule out a panic, or say that a run ever ends.
 
 ## What's only tested
