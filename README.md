@@ -141,21 +141,25 @@ using the folder, if there's no `--state`, or if it's given anything else.
   can start for up to `--lag-interval` plus `--lag-timeout` on an old answer.
 
 ## What's proved
+The *schedule* is the part of a run that decides what each worker does next. A job's *place* is the key
+that it has reached, and its list of keys that are set aside.
+
 **The checkpoint never passes a key that isn't finished.**
 - The halves of a split cover exactly the original keys, with no overlap, whatever the database says
   of their rows. The schedule never drops an unfinished key, other than by listing it.
-- When an update of several keys times out, the schedule queues a search for their middle row. If that
-  finds rows of several keys, it cuts beside the middle key, which joins the side with fewer rows.
-  Finding that row and counting the others is only tested.
+- When the schedule is told that an update of several keys timed out, it queues a search for their
+  middle row. If that finds rows of several keys, it cuts beside the middle key, which joins the side
+  with fewer rows. Recognizing a timeout, finding that row and counting the others are only tested.
 - A run's checkpoint is the lowest key that isn't finished. A range is only finished when the update of
   exactly that range is confirmed, and it's only confirmed once its transaction has committed.
-- A run takes the loaded list, and all the keys from the key reached on, within the bounds that the
-  table reports. It only saves its own schedule's places. Without a run, the job is only saved as
-  complete if no such key is left.
+- A run takes on every listed key, and every key from the one reached on, between the lowest and the
+  highest that the table reports. It only saves places that its schedule has got to. It only saves the
+  job as complete without any work if there's no such key.
 - A run exits with 0 only if the job is complete, and that has been saved.
 - A save is only reported once the file has been durably written. What it wrote reads back as the
   same checkpoint, list and key reached, and is refused if it's for another job or another table.
-  Nothing else writes to files, apart from `--resume-at`, and making and locking the state folder.
+- Files can only be changed by a save, by `--resume-at` and by opening the state folder. That opening
+  it does no more than make and lock it is only tested.
 
 **A key that's set aside isn't forgotten.**
 - In each place that's saved, every key of the run below the key reached is finished or listed. A key
@@ -167,23 +171,21 @@ using the folder, if there's no `--state`, or if it's given anything else.
 - `--status` uses no network and changes no file. What it prints is only tested.
 
 **`--resume-at` skips no key.**
-- The place that it saves has KEY as the key reached, and the same list and reasons. Each key that was
-  still to be done still is, and a KEY is only refused as too high if that wouldn't be so.
-- It writes back the job and the table that it read, and only reads once it has locked the folder. That
-  it keeps the lock until it has saved is only tested.
-- It only exits with 0 once the place that it prints has been durably written. The wording of what it
-  prints is only tested.
-- It uses no network, and if it exits with 2, it has saved nothing. That taking the lock creates
-  nothing is only tested, and so is which command lines it refuses.
+- The place that it saves has KEY as the key reached, and the same list and reasons. It passes over no
+  key that the job had left to do, and a KEY is only refused as too high if it would skip one.
+- It writes back the job and the table that it read, and uses no network.
+- It only succeeds once the place that it prints has been durably written. If it refuses, it has saved
+  nothing. That the program then exits with 0 or 2 is only tested, and so are the text that it prints
+  and which command lines it refuses.
 
 **No work is handed out once lag or a stop has been noticed.**
 - The schedule starts nothing unless each replica's latest answer is recent and within the limit, and
   nothing once it's winding down, which is never taken back.
-- It has a place for each server in REPLICAS_URL, and the limits from the command line, and those
-  never change. The times that it's given are read from the clock, with no wait in between.
+- It goes by every server in REPLICAS_URL and the limits from the command line, which never change
+  during a run. It judges an answer's age by a fresh reading of the clock.
 - Each replica has a watcher, which asks that replica and records each answer and each silence
-  before it waits or asks again. A question that fails is a silence, and so is an answer that's read
-  later than `--lag-timeout`.
+  before it waits or asks again. An answer that gives no lag is a silence, and so is one that's read
+  later than `--lag-timeout`. That a query that fails gives no lag is only tested.
 - Two cluster ids that differ give the answer "another cluster", which is recorded as a silence.
   Reading the ids, and telling a denial from another failure, is only tested.
 - A worker makes at most one call on the table for each time that the schedule allows it, without
@@ -199,8 +201,9 @@ using the folder, if there's no `--state`, or if it's given anything else.
 - They're about keys, and not rows. A row that's added or given another key during the job may be
   missed, and the run still reports that it's complete.
 - Lag is only noticed at the next question, up to `--lag-interval` plus `--lag-timeout` later.
-- They end at the calls to the database library, the disk and the clock. They don't read the SQL. A
-  statement that has been allowed may still reach the server a little later, as when it has to
+- They trust the database library, the disk and the clock. They don't cover the SQL, the code that
+  reads its answers and errors, or the lock on the state folder.
+- A statement that has been allowed may still reach the server a little later, as when it has to
   connect first or the program is suspended just then.
 - They don't know which commits a failover lost. Rows below the KEY of `--resume-at` are taken to be
   as the job left them.
@@ -215,6 +218,8 @@ using the folder, if there's no `--state`, or if it's given anything else.
 - The connections: that each goes to the right server, that every worker has one, and that the
   database library doesn't retry an update by itself.
 - That a signal winds the run down at once, lets the running statements end, and then saves its place.
+- That the state folder's lock keeps out other runs and `--resume-at` until the last save, and that
+  taking it creates nothing.
 - That a job's identity includes its host, port and database, and that two tables of the same name
   are told apart.
 - That a repeated option is refused, and so is `--no-replicas` if REPLICAS_URL is set.
@@ -225,6 +230,9 @@ using the folder, if there's no `--state`, or if it's given anything else.
 - That replicas are asked on time, that a run ends, and how retries are paced.
 - That a restart finishes the job after a kill, a power cut, a failing disk or a lost call, or leaves
   just the bad keys, on the list.
+
+The tests miss two known bugs. A lock timeout that comes at the commit is taken for an outage, and so
+are some refusals for bad data there, so nothing is split or set aside. See REVIEWS.md.
 
 ## What's checked as it runs
 At the start of each run it checks that the key is an integer with no nulls, that row-level security
