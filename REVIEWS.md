@@ -87,3 +87,74 @@ These cost work or time, or change rows again:
 
 One more isn't named anywhere. **If the state folder is deleted or replaced during a run,** a second run
 or `--resume-at` can use the new one and exit with 0, and the first run then overwrites its checkpoint.
+
+## 2027-01-06, of 593e395
+Two more bugs, both seen with a real standby. The three above are still open, as the code hasn't changed.
+
+I ran the built program on two Postgres 15 servers, a primary and a hot standby. These showed nothing wrong:
+- A standby that keeps up, falls behind, catches up or restarts during a run, or is swapped with the
+  primary in the settings. Each URL with `target_session_attrs`.
+- README.md's "After a failover", after a real promotion that lost 7,800 updates. Each row got its value.
+- Crashes of the primary during a run with `synchronous_commit` off, and a synchronous standby that's away.
+- `--timeout` coming at the commit, a 25-second statement, and the role's own timeouts and other settings.
+- Each of 26 SQLSTATEs in the classes that are set aside, and a bad value of 100 MB.
+- The connections in use while 45 workers keep timing out, and a database with room for only four.
+- `nohup`, odd paths for `--state`, the order of a save's syncs, and memory over 200,000 ranges.
+
+The standby's WAL was copied to it every 20 ms, since the development database lets no role stream it.
+So streaming itself still hasn't been tried, and nor has a pooler, TLS or a sleeping machine.
+
+### Bugs, worst first
+**4. After a failover, a replica that can't follow the new primary counts as having no lag.**
+
+1. Stop sending WAL from primary A to its standby B, and write some more on A. I wrote about 65 MB.
+2. Stop A, and promote B. That's a failover that loses commits, as in the ticket.
+3. Start A as a standby, without `pg_rewind`. It answers queries but replays nothing, and logs `new
+   timeline 2 forked off current database system timeline 1 before current recovery point`.
+4. With B in DATABASE_URL and A in REPLICAS_URL:
+
+       create table u (id bigint primary key, c int);
+       insert into u select generate_series(1, 100000);
+
+       backfill u --set 'c = length(pg_sleep(0.0001)::text)' --batch 100 --state st
+
+- **Right:** a pause, with no row updated. By NOTES.md, a replica's lag is only zero if it has replayed
+  all that the primary has written, and rule 3 allows no work while one lags. A had replayed nothing
+  that B wrote, and didn't even have the table. README.md excuses a restored copy that's listed in a
+  replica's place, but A is one of the cluster's own standbys, and it's broken.
+- **Seen:** 28 s of updates with no pause or warning, under a `--max-lag` of 5s, and then `complete:
+  100,000 rows updated`. Three jobs updated 175,800 rows in all before the first pause, which came when
+  B had written as much WAL as the failover had lost.
+
+**5. If DATABASE_URL can lead to a standby, a run may skip rows and say `complete`.** This takes a
+mistake in the settings, but nothing points that out.
+
+    create table t (id bigint primary key, c int);
+    insert into t select generate_series(1, 10000);
+    -- Let the standby replay that, and then hold its WAL back.
+    insert into t select generate_series(10001, 11000);
+
+    DATABASE_URL='postgres://app:secret@primary,standby/shop?load_balance_hosts=random' \
+      backfill t --set 'c = 1' --state st --no-replicas
+
+- **Right:** all 11,000 rows are updated, or the run fails. They were all there before it began, and
+  rule 6 only allows success once every row is done.
+- **Seen:** in 10 of 20 runs, `complete: 10,000 rows updated` and exit 0, with 1,000 rows left empty.
+  With the standby in REPLICAS_URL, 4 of 10 runs stayed paused instead, even after it had caught up.
+  With `target_session_attrs=read-write` in the URL, all 10 runs were right.
+- **Also seen:** with only the standby in DATABASE_URL, and none of a table's 1,000 rows replayed yet,
+  `complete: 0 rows updated` and exit 0.
+
+### For the owner to decide
+I saw each of these happen. None loses a row.
+- **The workers can deadlock with each other,** as when a trigger keeps totals in another table. 50,000
+  rows took 15 s with four workers and 1 s with one, and 500,000 took 71 s and 11 s. NOTES.md says that
+  a deadlock is just retried, but the run's own line for it is `the database is unavailable`.
+- **A table with no statistics, as after `pg_upgrade`, has to be read in full within `--timeout`** before
+  a run begins, even if the key is its primary key. With 10 million rows and `--timeout 200ms`, the run
+  said only `can't begin on t: timed out`. After `analyze`, the same command finished the job.
+- **Bug 3 also happens with a B-tree,** if it's on `(id desc nulls last)`: 16 s for 500,000 rows and
+  58 s for a million, against 1.5 s for a million with a plain one.
+- **A key whose type is a domain over bigint is refused,** though README.md only asks for an integer column.
+- **A typo in `--set` claims the state folder,** though no row was updated. The run says to run the same
+  command again, and the corrected one exits with 2 until the folder is deleted.
