@@ -1,11 +1,5 @@
 # Notes
 
-## Open questions
-- Should `--resume-at` be able to skip rows? Its ticket allows any KEY, but one beyond the key reached
-  would pass keys that aren't finished, against rules 1, 6 and 8 and SPEC.md. So for now it's refused
-  with 2, unless every key that it passes is listed. This also means that a KEY that was too low can't
-  be taken back, which only costs repeated work.
-
 ## Rules that must always hold
 1. The checkpoint never passes a range that isn't finished, however many later ranges are.
 2. The pieces of a split cover exactly the keys of the range that was split, including those with no
@@ -20,7 +14,7 @@
    key on the saved list.
 9. The checkpoint never passes a listed key, and a job that has one is never complete.
 10. A key is only set aside once it has failed on its own, and no run adds one beyond `--set-aside`.
-11. `--resume-at` only exits with 0 once the place that it printed is safely on disk.
+11. `--resume-at` never skips a row, and only exits with 0 once the place that it printed is safely on disk.
 12. After `--resume-at`, the folder still belongs to the same job and the same table.
 13. When `--resume-at` exits with 2, it has created and changed nothing.
 

@@ -658,6 +658,18 @@ test "--resume-at won't skip keys that the job hasn't done" with scenarios {
   })
 }
 
+test "--resume-at can pass a key that's listed, but not the one after it" with scenarios {
+  scenarios.run(main, autostart: false, () => {
+    list = `,"listed":{"reached":"end","set_aside":[[5,"timed out"]]}`
+    _ = write_state("orders", `"checkpoint":{"resume_at":5}` + with_id + list)
+    expect run_command("--state job --resume-at 5")
+      == CommandResult { stdout: "orders: reached key 5\nkey 5: timed out\n" }
+    expect refusal_of("--state job --resume-at 7").contains("--resume-at")
+    expect run_command("--state job --resume-at 6")
+      == CommandResult { stdout: "orders: reached key 6\nkey 5: timed out\n" }
+  })
+}
+
 test "--resume-at needs a whole number that fits a bigint" with scenarios {
   scenarios.run(main, autostart: false, () => {
     _ = write_state("orders", `"checkpoint":"complete"`)
