@@ -229,23 +229,34 @@ test "a database that's down at the start ends the run with 1" with scenarios {
 }
 
 // In the replica's sessions, these functions hide Postgres's own and play a standby. Like a real
-// one, it can't say how far the primary has got.
+// one, it can't write, or say how far the primary has got.
 const standby: Sql = """
   create schema standby;
   create function standby.pg_is_in_recovery() returns bool return true;
   create function standby.pg_current_wal_flush_lsn() returns pg_lsn language plpgsql
     as 'begin raise object_not_in_prerequisite_state; end';
+  create function standby.pg_current_xact_id() returns xid8 language plpgsql
+    as 'begin raise read_only_sql_transaction; end';
   create function standby.pg_last_wal_replay_lsn() returns pg_lsn return 'FFFF/0'::pg_lsn
   """
 
-fn with_replica(scene: fn()) {
+const standby_url = "{test_db.replica_url}%20-c%20search_path%3Dstandby,pg_catalog,public"
+const both_servers = "postgres://app@127.0.0.1:5432,127.0.0.1:5433/app?sslmode=disable"
+
+fn with_standby(settings: [Str] = [], scene: fn()) {
   // The scene only serves its replica if some setting is exactly that address.
-  settings: [Str] = [
-    "SCENE_REPLICA={test_db.replica_url}",
-    "REPLICAS_URL={test_db.replica_url}%20-c%20search_path%3Dstandby,pg_catalog",
-  ]
-  test_db.run(main, [], autostart: false, settings: settings, existing: [schema, standby], scene)
+  served: [Str] = ["SCENE_REPLICA={test_db.replica_url}"]
+  test_db.run(
+    main,
+    [],
+    autostart: false,
+    settings: served + settings,
+    existing: [schema, standby],
+    scene,
+  )
 }
+
+fn with_replica(scene: fn()) { with_standby(["REPLICAS_URL={standby_url}"], scene) }
 
 test "--no-replicas can't be used to ignore replicas that are listed" with scenarios {
   with_replica(() => {
@@ -254,6 +265,28 @@ test "--no-replicas can't be used to ignore replicas that are listed" with scena
       stderr: "backfill: REPLICAS_URL: can't be set with --no-replicas\n",
     }
 
+    expect rows_left() == 6
+  })
+}
+
+test "a run on a standby is refused, however little of the table that has replayed" with scenarios {
+  with_standby(() => {
+    execute(
+      each<Sql>("delete from orders", "delete from orders where id > 30", "drop table orders")
+    )
+    expect refusal_of("DATABASE_URL={standby_url} {command} --no-replicas").contains("standby")
+  })
+}
+
+// Of the sessions that are open, the first to ask is on the primary, and the rest are on a standby.
+const one_primary_session = "pg_is_in_recovery() returns bool return not pg_try_advisory_lock(1)"
+
+test "a run is refused if DATABASE_URL lists a standby beside the primary" with scenarios {
+  with_standby(() => {
+    set_standby(one_primary_session)
+    url = "{both_servers}&options=-c%20search_path%3Dstandby,pg_catalog,public"
+    choice = each("&load_balance_hosts=random", "", "&target_session_attrs=any")
+    expect refusal_of("DATABASE_URL={url}{choice} {command} --no-replicas").contains("standby")
     expect rows_left() == 6
   })
 }
