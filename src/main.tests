@@ -291,6 +291,66 @@ test "a run is refused if DATABASE_URL lists a standby beside the primary" with 
   })
 }
 
+test "DATABASE_URL may list a server that's down, or ask for whichever can write" with scenarios {
+  with_standby(() => {
+    choice = each("", "&load_balance_hosts=random&target_session_attrs=read-write")
+    if choice.is_empty() { set_peer("replica", each(:down, :stall)) }
+    expect run_command("DATABASE_URL={both_servers}{choice} {command} --no-replicas").stdout
+      == "complete: 6 rows updated\n"
+  })
+}
+
+// With these functions, a session that's read-only is on a standby.
+const either_server = """
+  create function pg_is_in_recovery() returns bool
+    return current_setting('default_transaction_read_only')::bool;
+  create function pg_current_xact_id() returns xid8 return standby.pg_current_xact_id();
+  create function pg_current_wal_flush_lsn() returns pg_lsn
+    return case when public.pg_is_in_recovery() then standby.pg_current_wal_flush_lsn()
+      else pg_catalog.pg_current_wal_flush_lsn() end
+  """
+
+fn send_new_sessions(to_standby: Bool) {
+  url = settings.parse_postgres(
+    "postgres://app@127.0.0.1:5432/app?sslmode=disable&options=-c%20default_transaction_read_only%3Doff"
+  ) else panic("it's an address")
+  statement =
+    sql.any_sql("alter role current_user set default_transaction_read_only = {to_standby}")
+  with db.Pool = db.new_pool(), db.Db = open_database(url, 1) {
+    _ = db.execute(db.unchecked(statement))
+  }
+}
+
+test "a run whose connections come to lead to a standby leaves them, and finishes on the primary"
+    with scenarios {
+  with_replica(() => {
+    for statement in either_server.split(';') { execute(sql.any_sql(statement)) }
+    url = "{test_db.url}&options=-c%20search_path%3Dpublic,pg_catalog"
+    set_peer("sql", :slow(200ms))
+    process = start_command(
+      "DATABASE_URL={url} orders --set cents=price*100 --state state --batch 1 --workers 2"
+    )
+    wait_for(1m, () => rows_left() < 6)
+
+    // During a pause, only the questions about lag meet the standby.
+    if each(true, false) {
+      set_peer("replica", :down)
+      wait(10s)
+    }
+
+    set_peer("sql", :ok)
+    send_new_sessions(to_standby: true)
+    set_peer("sql", :down)
+    wait(1ms)
+    set_peer("sql", :ok)
+    wait_for(1m, () => process.stderr().contains("standby"))
+
+    send_new_sessions(to_standby: false)
+    set_peer("replica", :ok)
+    expect process.wait_for_exit(1m) == 0 and rows_left() == 0
+  })
+}
+
 test "a run waits for a replica that's down or silent" with scenarios {
   with_replica(() => {
     set_peer("replica", each(:down, :stall))

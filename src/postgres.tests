@@ -230,6 +230,39 @@ test "a constraint that's only checked at the commit is a refusal for the data t
     == :failed(:bad_data("it already exists (violates once) (SQLSTATE 23505)"))
 }
 
+// These hide Postgres's own functions, and play a standby.
+const standby: List<Text> = [
+  "create function public.pg_is_in_recovery() returns bool return true",
+  "create function public.pg_current_xact_id() returns xid8 language plpgsql as 'begin raise read_only_sql_transaction; end'",
+  "alter role current_user set search_path = public, pg_catalog",
+  "alter role current_user set default_transaction_read_only = on",
+]
+
+// How a standby's copy of the table may differ from the primary's.
+table Difference | statement: Str {
+  nothing        | "select"
+  fewer_rows     | `delete from shop."Orders" where id > 2`
+  no_rows        | `delete from shop."Orders"`
+  no_column      | `alter table shop."Orders" drop cents`
+  other_key      | `alter table shop."Orders" alter id type numeric`
+  other_check    | `alter table shop."Orders" add check (cents < 0)`
+  no_grant       | `revoke all on shop."Orders" from current_user`
+  no_table       | `drop table shop."Orders"`
+}
+
+test "whatever a standby has to say of the table, each call that reaches it is an outage" {
+  execute(sql.any_sql(each(Difference.all).statement))
+  for statement in standby { execute(sql.any_sql(statement)) }
+  on_table(orders, table => {
+    expect free_connections(table.database, 10s) fails Problem.unavailable(_)
+    expect table.identify(10s) fails Problem.unavailable(_)
+    expect table.key_bounds() is :failed(:unavailable(_))
+    expect table.batch_end(keys(2, 99), 2) is :failed(:unavailable(_))
+    expect table.middle_row(keys(2, 99)) is :failed(:unavailable(_))
+    expect table.update(keys(2, 99)) is :failed(:unavailable(_))
+  })
+}
+
 // Plays both servers, with functions that hide Postgres's own. The primary is at position 0/200,
 // and it's noon there.
 fn lag_of(is_standby: Str, position: Str, last_commit: Str) -> Replicas.lag {
