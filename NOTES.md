@@ -17,6 +17,8 @@
 11. `--resume-at` never skips a row, and only exits with 0 once the place that it printed is safely on disk.
 12. After `--resume-at`, the folder still belongs to the same job and the same table.
 13. When `--resume-at` exits with 2, it has created and changed nothing.
+14. A job is only complete once its rows are done on the primary, wherever DATABASE_URL leads. Neither
+    a standby's answer nor its refusal is ever taken for the primary's.
 
 ## Other rules
 - A run covers the listed keys, and the keys from the one reached to the highest that the table had when
@@ -80,3 +82,6 @@
 - The limit on workers also applies to the default of 4, and to a job that's already complete. If the
   user may not see other users' sessions, their parallel workers and logical replication count as
   connections in use, so the limit may be a little lower.
+- If DATABASE_URL lists several servers, each has `--timeout` at the start to say whether it's a standby,
+  and one that doesn't answer is let be. They aren't asked if `target_session_attrs` is `read-write` or
+  `primary`. Such a URL never leads to a standby, so if it finds no primary, the database is down.

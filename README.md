@@ -15,6 +15,10 @@ after a failover.
 
 To install it elsewhere, copy the whole of out/.
 
+DATABASE_URL has to lead to the primary. If it leads to a standby when a run starts, or lists one that it
+could lead to, the run is refused with 2 and changes nothing. To list several hosts and follow a failover,
+add `target_session_attrs=read-write`. A standby that's first met after that check counts as an outage.
+
 If there are no replicas, leave out REPLICAS_URL and pass `--no-replicas`. Replicas have to be
 physical standbys. Another machine is reached by TLS unless its URL has `sslmode=disable`.
 
@@ -214,6 +218,7 @@ that it has reached, and its list of keys that are set aside.
   ids, counting connections and telling errors apart. It's tested on a real Postgres, but the standby
   and the other cluster there are played by stand-in functions, and other users' sessions by a
   stand-in table. It hasn't been tried on a real streaming replica.
+- That a standby in DATABASE_URL is recognized, and that nothing that it says is taken for the primary's.
 - That a commit waits for the database's disk, and that an update runs in the database's time zone.
 - The connections: that each goes to the right server, that every worker has one, and that the
   database library doesn't retry an update by itself.

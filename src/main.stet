@@ -22,6 +22,14 @@ import ./schedule { Count, Status }
 claim never uses PostgresTable.update except [runner.backfill]
 claim never uses StateFolder.save except [runner.backfill]
 
+// Nothing else asks a server, so a new statement can't forget that it may reach a standby.
+claim never uses db.Db except [
+  postgres.read_on_primary,
+  postgres.is_standby,
+  PostgresTable.update,
+  PostgresReplicas.lag,
+]
+
 claim never uses files except [
   files.read,
   StateFolder.open,
@@ -104,6 +112,22 @@ fn open_database(url: settings.Postgres, workers: Workers) -> db.Database {
   database
 }
 
+data Standby {}
+
+// Whether any of several servers in the address is a standby that the library would connect to.
+fn lists_standby(url: settings.Postgres, timeout: Duration) -> Bool {
+  avoids_standbys = url.options.any(
+    ((name, value)) => name == "target_session_attrs" and value is "read-write" | "primary"
+  )
+  if avoids_standbys or url.servers().size == 1 { return false }
+
+  // These connections close with their pool. A server that's down is no reason to refuse the run.
+  servers = url.servers().map(server => open_database(server, 1))
+  with db.Pool = db.new_pool() {
+    tasks.map(servers, server => postgres.is_standby(server, timeout) catch _ { false }).has(true)
+  }
+}
+
 data TooManyWorkers { most: Int }
 
 // The other half of the free connections is left for the application.
@@ -155,6 +179,9 @@ fn backfill(options: Options, table_name: Str, assignments: Str, state: Path) ->
 
   claim before PostgresTable.new(_, job) { is_job_of(job, options) }
 
+  // A run that begins on a standby doesn't reach the state folder.
+  claim before StateFolder.open(_, _, _) { last postgres.is_standby returned false }
+
   // A run with too many workers reaches neither the state folder nor the table's rows.
   claim before StateFolder.open(_, _, _) { has_room_for(options.workers) }
   claim before runner.backfill(_, given) { has_room_for(given.workers) }
@@ -182,6 +209,11 @@ fn backfill(options: Options, table_name: Str, assignments: Str, state: Path) ->
     max_lag: options.max_lag,
     lag_interval: options.lag_interval,
     lag_timeout: options.lag_timeout,
+  }
+
+  if lists_standby(addresses.primary, options.timeout)
+      or postgres.is_standby(primary, options.timeout) {
+    fail Standby {}
   }
 
   check_workers(options.workers, postgres.free_connections(primary, options.timeout))
@@ -244,6 +276,10 @@ fn run(options: Options) -> u8 {
       error.Error(e) => report(2, e.operator_message())
       io.Error(e) => report(2, "{e}")
       Unusable(why) => report(2, "can't use the state in {state.text()}: {why}")
+      Standby(_) => report(
+        2,
+        "DATABASE_URL leads to a standby. Name just the primary, or add target_session_attrs=read-write",
+      )
       TooManyWorkers(e) => report(
         2,
         "--workers can be at most {e.most} now, which is half of the primary's free connections",

@@ -10,6 +10,7 @@ import ./job { Job, TableId }
 import ./ranges { Middle, Range }
 
 const permission_denied = "42501"
+const recovery_in_progress = "55000"
 
 // The database library doesn't pass on the server's own words, which may hold a row's data.
 table meaning_of(sqlstate: Str) -> Str? {
@@ -86,8 +87,43 @@ fn read_one<R: sql.Row + Owned>(server: db.Database, query: Sql) -> R? {
   with db.Db = server { db.one<R>(db.unchecked(query)) }
 }
 
+pub fn is_standby(server: db.Database, timeout: Duration) -> Bool {
+  answer = tasks.limit_waits(
+    timeout,
+    () => read_one<Bool>(server, "select pg_is_in_recovery()") catch e { fail problem_of(e) },
+  )
+
+  answer else panic("a select with no from has a row")
+}
+
+// Any new connection may lead to a standby, which refuses this as it would a write. The library
+// takes that for an outage, and closes the connection, so that a retry can reach the primary.
+fn require_primary(edit tx: db.Tx) {
+  tx.execute(db.unchecked("select pg_current_xact_id() where pg_is_in_recovery()"))
+}
+
+// A row from the primary takes one round trip. No row, or a refusal, may have come from a standby,
+// so the question is then asked again in a transaction.
+fn read_on_primary<R: sql.Row + Owned>(server: db.Database, query: Sql) -> R? {
+  row = read_one<R>(
+    server,
+    "select * from ({query}) answer where (select not pg_is_in_recovery())",
+  ) catch e {
+    if problem_of(e) is :timed_out | :unavailable(_) { fail e }
+    none
+  }
+
+  if row is not none { return row }
+  with db.Db = server {
+    db.transaction(tx => {
+      require_primary(edit tx)
+      tx.one<R>(db.unchecked(query))
+    })
+  }
+}
+
 fn PostgresTable.read_one<R: sql.Row + Owned>(self, query: Sql) -> R? {
-  read_one<R>(@database, query)
+  read_on_primary<R>(@database, query)
 }
 
 pub fn PostgresTable.identify(self, timeout: Duration) -> TableId {
@@ -111,7 +147,7 @@ pub fn free_connections(server: db.Database, timeout: Duration) -> Int {
   // Postgres 16.
   free = tasks.limit_waits(
     timeout,
-    () => read_one<Int>(server, """
+    () => read_on_primary<Int>(server, """
       select current_setting('max_connections')::int
         - current_setting('superuser_reserved_connections')::int
         - coalesce(current_setting('reserved_connections', true)::int, 0)
@@ -219,6 +255,7 @@ pub PostgresTable is Table {
     // The library cancels a late statement at the server only if it's in a transaction.
     rows = with db.Db = @database {
       db.transaction(tx => {
+        require_primary(edit tx)
         tx.execute(db.unchecked(commit_to_disk))
         tx.execute(db.unchecked(use_database_time_zone))
         tx.execute_and_count(db.unchecked(statement))
@@ -271,6 +308,17 @@ fn read_with_id<R: sql.Row + Owned>(server: db.Database, columns: Sql) -> R? {
   }
 }
 
+fn read_position(primary: db.Database) -> Position? {
+  read_with_id<Position>(
+    primary,
+    "pg_current_wal_flush_lsn()::text as wal, clock_timestamp() as at",
+  ) catch e {
+    // A standby has no position. This closes its connection, or the pause would go on.
+    if e.code == recovery_in_progress { _ = read_on_primary<Int>(primary, "select 1") }
+    fail e
+  }
+}
+
 fn Standing.answer(self, primary_id: Int?) -> Replicas.lag {
   // A replica is a stranger exactly when the ids differ, and it's only trusted if they're the same.
   claim (result is :other_cluster)
@@ -293,10 +341,7 @@ fn measure_lag(primary: db.Database, replica: db.Database) -> Replicas.lag {
   // No lag is reported without comparing the ids.
   claim if succeeds and result is not :unknown { Standing.answer returned result }
 
-  position = read_with_id<Position>(
-    primary,
-    "pg_current_wal_flush_lsn()::text as wal, clock_timestamp() as at",
-  ) else return :unknown
+  position = read_position(primary) else return :unknown
 
   // This is null if the server isn't a standby, as after a promotion, or can't give an age.
   lag: Sql = """
