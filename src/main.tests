@@ -237,7 +237,8 @@ const standby: Sql = """
     as 'begin raise object_not_in_prerequisite_state; end';
   create function standby.pg_current_xact_id() returns xid8 language plpgsql
     as 'begin raise read_only_sql_transaction; end';
-  create function standby.pg_last_wal_replay_lsn() returns pg_lsn return 'FFFF/0'::pg_lsn
+  create function standby.pg_last_wal_replay_lsn() returns pg_lsn
+    return pg_catalog.pg_current_wal_flush_lsn()
   """
 
 const standby_url = "{test_db.replica_url}%20-c%20search_path%3Dstandby,pg_catalog,public"
@@ -430,13 +431,30 @@ table verdict_on(primary: Id, replica: Id) -> Verdict {
 }
 
 table Lag    | function: Str {
-  caught_up  | "pg_last_wal_replay_lsn() returns pg_lsn return 'FFFF/0'::pg_lsn"
+  caught_up  | "pg_last_wal_replay_lsn() returns pg_lsn return pg_catalog.pg_current_wal_flush_lsn()"
   an_hour    | "pg_last_xact_replay_timestamp() returns timestamptz return now() - interval '1h'"
   unreported | "pg_last_xact_replay_timestamp() returns timestamptz return null::timestamptz"
 }
 
 fn set_standby(function: Str) {
   execute(sql.any_sql("create or replace function standby.{function}"))
+}
+
+test "a run waits while a replica is ahead of the primary, until it has been rebuilt"
+    with scenarios {
+  with_replica(() => {
+    id = each(Id.own, :denied)
+    set_replica_id(id)
+    set_standby("pg_last_wal_replay_lsn() returns pg_lsn return 'FFFF/0'::pg_lsn")
+    process = start_command(command)
+    wait(10s)
+    expect rows_left() == 6
+    expect process.stderr().count("pausing: replica 127.0.0.1:5433 is ahead of the primary\n") == 1
+    expect process.stderr().count(unchecked_warning) == if id is :denied { 1 } else { 0 }
+
+    set_standby(Lag.caught_up.function)
+    expect process.wait_for_exit(1m) == 0 and rows_left() == 0
+  })
 }
 
 test "whatever the servers come to say of their clusters, only a replica that may be ours lets work start"

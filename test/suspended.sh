@@ -12,7 +12,7 @@ sql "
   create schema standby;
   create function standby.pg_is_in_recovery() returns bool return true;
   create function standby.pg_last_wal_replay_lsn() returns pg_lsn
-    return (select 'FFFF/0'::pg_lsn from pg_advisory_xact_lock_shared(1))"
+    return (select pg_current_wal_flush_lsn() from pg_advisory_xact_lock_shared(1))"
 export REPLICAS_URL="$DATABASE_URL&options=-c%20search_path%3Dstandby,pg_catalog"
 
 hold_lock "select pg_advisory_xact_lock(1)"
