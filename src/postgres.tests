@@ -263,12 +263,16 @@ test "whatever a standby has to say of the table, each call that reaches it is a
   })
 }
 
-// Plays both servers, with functions that hide Postgres's own. The primary is at position 0/200,
-// and it's noon there.
-fn lag_of(is_standby: Str, position: Str, last_commit: Str) -> Replicas.lag {
+// Plays both servers, with functions that hide Postgres's own. It's noon on the primary.
+fn lag_of(
+  is_standby: Str,
+  position: Str,
+  last_commit: Str,
+  primary_position: Str = "'0/200'",
+) -> Replicas.lag {
   for (name, result, value) in [
     ("clock_timestamp", "timestamptz", "'2027-01-01 12:00Z'"),
-    ("pg_current_wal_flush_lsn", "pg_lsn", "'0/200'"),
+    ("pg_current_wal_flush_lsn", "pg_lsn", primary_position),
     ("pg_is_in_recovery", "bool", is_standby),
     ("pg_last_wal_replay_lsn", "pg_lsn", position),
     ("pg_last_xact_replay_timestamp", "timestamptz", last_commit),
@@ -294,13 +298,36 @@ test "a replica that's behind lags by the age of its last commit" {
 
 test "a replica of an idle primary has no lag, however old its last commit is" {
   expect lag_of("true", "'0/200'", "'2026-01-01 12:00Z'") == :behind(0s)
-  expect lag_of("true", "'0/1000'", "null") == :behind(0s)
+  expect lag_of("true", "'0/200'", "null") == :behind(0s)
 }
 
 test "a server that isn't a standby, or has no believable age to give, has no known lag" {
   expect lag_of("false", "'0/200'", "'2027-01-01 12:00Z'") == :unknown
   expect lag_of("true", "'0/1FF'", "null") == :unknown
   expect lag_of("true", "'0/1FF'", "'2027-01-01 12:05Z'") == :unknown
+}
+
+// Positions in the log, in order. As text or as signed numbers, they'd be in another.
+const positions: List<Text> = ["0/9", "0/10", "0/11", "1/0", "FFFFFFFF/FFFFFFFF"]
+
+test "a replica has no lag just if it's at a position that the primary passed as it was asked" {
+  first = each(0..positions.size)
+  last = each(first..positions.size)
+  replayed = each(0..positions.size)
+
+  // One session plays both, so the primary can tell that the replica has been asked, and move on.
+  has_answered = "exists (select from pg_prepared_statements where statement like '%replay_lsn%')"
+  answer = lag_of(
+    "true",
+    "(select '{positions[replayed]}' from pg_advisory_lock_shared(1))",
+    "'2027-01-01 11:00Z'",
+    primary_position: "(case when {has_answered} then '{positions[last]}' else '{positions[first]}' end)",
+  )
+  if replayed > last {
+    expect answer is not :behind(_) | :unchecked(_)
+  } else {
+    expect answer == :behind(if replayed < first { 1h } else { 0s })
+  }
 }
 
 // What a superuser sees of each kind of process. Others see no type for another user's.
