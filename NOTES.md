@@ -5,7 +5,8 @@
 2. The pieces of a split cover exactly the keys of the range that was split, including those with no
    row, whatever the database answers and however the rows change meanwhile.
 3. No new work starts while any replica lags too far behind, and a replica that won't report its lag
-   counts as lagging. So does one that's known to belong to another cluster.
+   counts as lagging. So does one that's known to belong to another cluster, and one that has replayed
+   more than the primary has written by the time that it answers.
 4. A range is only finished once the database has confirmed that its update is on disk.
 5. When told to stop, the run starts nothing new, lets what's running end, and saves its place.
 6. However a run ends, restarting it skips no row, and it only reports success once every row is done.

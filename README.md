@@ -27,6 +27,11 @@ question. If either server doesn't let this user call `pg_control_system()`, the
 without that check, and there's one warning for that replica. A copy of the cluster, such as a
 restored backup, has the same id, and can't be told from it.
 
+A replica that has replayed more than the primary has written counts as lagging, and the pause says that
+it `is ahead of the primary`. That happens to one that can't follow a new primary after a failover, so
+rewind it, rebuild it or take it out of REPLICAS_URL. The primary is asked again once the replica has
+answered, so a healthy replica of a busy primary isn't paused. Limits, below, says what this can miss.
+
 Stop it with Ctrl-C, SIGTERM or SIGHUP, and run the same command to resume. The checkpoint is kept in
 the `--state` folder, so give each job its own. A row may be updated more than once.
 
@@ -141,6 +146,10 @@ using the folder, if there's no `--state`, or if it's given anything else.
   later ranges, and may be updated many times.
 - A view is accepted, and the job covers the rows that it shows. Rows that row-level security hides
   beneath it are left out with no warning.
+- A replica is compared with the primary by position, and not by timeline. Once a new primary has written
+  past a stuck replica, that's measured like any other, by the age of its last commit, so work goes on
+  until that age is over `--max-lag`. It shows no lag at all if the primary is at just its position, or
+  passes it during a question.
 - Time while the whole machine sleeps isn't part of the age of a replica's answer. After it wakes, work
   can start for up to `--lag-interval` plus `--lag-timeout` on an old answer.
 
@@ -192,6 +201,9 @@ that it has reached, and its list of keys that are set aside.
   later than `--lag-timeout`. That a query that fails gives no lag is only tested.
 - Two cluster ids that differ give the answer "another cluster", which is recorded as a silence.
   Reading the ids, and telling a denial from another failure, is only tested.
+- A replica whose position is beyond the primary's is given no lag, and so is recorded as a silence. It's
+  only said to be ahead by a reading of the primary that follows its answer. Reading the positions is
+  only tested.
 - A worker makes at most one call on the table for each time that the schedule allows it, without
   waiting first. It reports each outcome, and only leaves when the schedule sends it away.
 

@@ -20,6 +20,7 @@ pub port Table {
 
 pub port Replicas {
   // `unchecked` has the lag, if it's known, of a replica whose cluster this user may not check.
+  // One that's `ahead` has replayed more than the primary has written, so it can't be following it.
   lag(replica: Size) within forever
-    -> behind(Duration) | unchecked(Duration?) | other_cluster | unknown
+    -> behind(Duration) | unchecked(Duration?) | ahead(is_checked: Bool) | other_cluster | unknown
 }

@@ -92,7 +92,7 @@ pub FakeTable is Table {
   }
 }
 
-pub type Health = behind(Duration) | unchecked(Duration?) | stranger | refuses | hangs
+pub type Health = behind(Duration) | unchecked(Duration?) | ahead | stranger | refuses | hangs
 
 pub port ReplicaHealth {
   of(replica: Size) -> Health
@@ -112,6 +112,7 @@ pub FakeReplicas is Replicas {
     match ReplicaHealth.of(replica) {
       :behind(lag) => :behind(lag)
       :unchecked(lag) => :unchecked(lag)
+      :ahead => :ahead(true)
       :stranger => :other_cluster
       :refuses => :unknown
       :hangs => {

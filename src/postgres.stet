@@ -270,8 +270,12 @@ pub PostgresTable is Table {
 
 pub type PostgresReplicas { pub primary: read db.Database, pub replicas: [db.Database] }
 
-data Position is sql.Row { wal: Text, at: Moment, cluster_id: Int? }
-data Standing is sql.Row { lag: Duration?, cluster_id: Int? }
+data Position is sql.Row { written: Int, at: Moment, cluster_id: Int? }
+data Standing is sql.Row { replayed: Int?, lag: Duration?, cluster_id: Int? }
+
+// Positions in the log are counted from its middle, so that all of them fit a bigint.
+const wal_written: Sql = "(pg_current_wal_flush_lsn() - pg_lsn '80000000/0')::bigint"
+const wal_replayed: Sql = "(pg_last_wal_replay_lsn() - pg_lsn '80000000/0')::bigint"
 
 // A log without the library's reports of a denial, which would come again with every question.
 data WithoutDenials {}
@@ -309,17 +313,23 @@ fn read_with_id<R: sql.Row + Owned>(server: db.Database, columns: Sql) -> R? {
 }
 
 fn read_position(primary: db.Database) -> Position? {
-  read_with_id<Position>(
-    primary,
-    "pg_current_wal_flush_lsn()::text as wal, clock_timestamp() as at",
-  ) catch e {
+  read_with_id<Position>(primary, "{wal_written} as written, clock_timestamp() as at") catch e {
     // A standby has no position. This closes its connection, or the pause would go on.
     if e.code == recovery_in_progress { _ = read_on_primary<Int>(primary, "select 1") }
     fail e
   }
 }
 
-fn Standing.answer(self, primary_id: Int?) -> Replicas.lag {
+fn read_written(primary: db.Database) -> Int {
+  read_on_primary<Int>(primary, "select {wal_written}")
+    else panic("a select with no from has a row")
+}
+
+fn Standing.is_beyond(self, written: Int) -> Bool {
+  @replayed is some(position) and position > written
+}
+
+fn Standing.answer(self, primary_id: Int?, written: Int) -> Replicas.lag {
   // A replica is a stranger exactly when the ids differ, and it's only trusted if they're the same.
   claim (result is :other_cluster)
     == (primary_id is some(ours) and @cluster_id is some(theirs) and ours != theirs)
@@ -329,35 +339,68 @@ fn Standing.answer(self, primary_id: Int?) -> Replicas.lag {
 
   claim if result is :unchecked(lag) { @lag == lag and (primary_id is none or @cluster_id is none) }
 
-  if primary_id is none or @cluster_id is none { return :unchecked(@lag) }
-  if @cluster_id != primary_id { return :other_cluster }
+  // One that has replayed more than was written is given no lag, and no other is said to be ahead.
+  claim if @replayed is some(position) and position > written {
+    result is :ahead(_) | :other_cluster
+  } else {
+    result is not :ahead(_)
+  }
+
+  is_checked = primary_id is not none and @cluster_id is not none
+  if is_checked and @cluster_id != primary_id { return :other_cluster }
+  if @is_beyond(written) { return :ahead(is_checked) }
+  if not is_checked { return :unchecked(@lag) }
   :behind(@lag else return :unknown)
 }
 
 // A replica can't tell by itself whether it's up to date or cut off, so it's compared with the
 // primary. If it has replayed all that the primary had written, it has no lag. Otherwise its lag is
 // the age of the last commit that it replayed. Both of those times are from the primary's clock.
-fn measure_lag(primary: db.Database, replica: db.Database) -> Replicas.lag {
-  // No lag is reported without comparing the ids.
-  claim if succeeds and result is not :unknown { Standing.answer returned result }
-
-  position = read_position(primary) else return :unknown
-
-  // This is null if the server isn't a standby, as after a promotion, or can't give an age.
-  lag: Sql = """
+fn read_standing(replica: db.Database, position: Position) -> Standing? {
+  // These are null if the server isn't a standby, as after a promotion. So is an age that it can't
+  // give.
+  columns: Sql = """
+    case when pg_is_in_recovery() then {wal_replayed} end as replayed,
     (select lag from (
-      select case when pg_last_wal_replay_lsn() >= {position.wal}::text::pg_lsn then interval '0'
+      select case when {wal_replayed} >= {position.written} then interval '0'
         else {position.at} - pg_last_xact_replay_timestamp() end as lag
     ) standby
     where pg_is_in_recovery() and lag >= interval '0') as lag
     """
-  standing = if position.cluster_id is none {
-    read_without_id<Standing>(replica, lag)
+  if position.cluster_id is none {
+    read_without_id<Standing>(replica, columns)
   } else {
-    read_with_id<Standing>(replica, lag)
+    read_with_id<Standing>(replica, columns)
+  }
+}
+
+fn measure_lag(primary: db.Database, replica: db.Database) -> Replicas.lag {
+  // No lag is reported without comparing the ids and the positions that the servers gave.
+  claim if succeeds and result is not :unknown { Standing.answer returned result }
+  claim before Standing.answer(standing, _, written) {
+    last read_standing returned some(given)
+      and given == standing
+      and last read_position returned some(position)
+      and (written == position.written or read_written returned written)
   }
 
-  (standing else return :unknown).answer(position.cluster_id)
+  // A busy primary moves on while its replica is asked, so only a later reading can show that the
+  // replica is ahead.
+  claim if succeeds and result is :ahead(_) {
+    last read_written returned written and Standing.answer(_, _, written) returned result
+  }
+
+  claim before read_written(_) { read_standing returned _ }
+
+  position = read_position(primary) else return :unknown
+  standing = read_standing(replica, position) else return :unknown
+  written = if standing.is_beyond(position.written) {
+    read_written(primary)
+  } else {
+    position.written
+  }
+
+  standing.answer(position.cluster_id, written)
 }
 
 pub PostgresReplicas is Replicas {

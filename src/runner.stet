@@ -194,7 +194,7 @@ fn lag_in(answer: Replicas.lag) -> Duration? {
   match answer {
     :behind(lag) => lag
     :unchecked(lag) => lag
-    :other_cluster | :unknown | :timed_out | :canceled | :malformed => none
+    :ahead(_) | :other_cluster | :unknown | :timed_out | :canceled | :malformed => none
   }
 }
 
@@ -210,9 +210,9 @@ fn watch_replica(replica: Size, settings: Settings) {
     last ask_lag(about, _) returned answer and lag_in(answer) == lag
   }
 
-  // A replica of another cluster is recorded as silent, which stops all new work.
+  // A replica that's ahead, or of another cluster, is recorded as silent, which stops all new work.
   claim before Board.record_lag(_, lag, _) {
-    if last Replicas.lag returned :other_cluster { lag is none }
+    if last Replicas.lag returned answer and answer is :ahead(_) | :other_cluster { lag is none }
   }
 
   // It asks its own replica, and speaks for no other.
@@ -233,7 +233,7 @@ fn watch_replica(replica: Size, settings: Settings) {
   }
 
   name = settings.replicas[replica]
-  var was_lagging = false, was_stranger = false, has_warned = false
+  var was_lagging = false, was_stranger = false, was_ahead = false, has_warned = false
   loop {
     answer = ask_lag(replica, settings.lag_timeout)
     lag = lag_in(answer)
@@ -241,7 +241,7 @@ fn watch_replica(replica: Size, settings: Settings) {
     board_changed.wake_all()
     if tasks.is_canceled() { return }  // A question that the run's end cut short isn't news.
 
-    if answer is :unchecked(_) and not has_warned {
+    if answer is :unchecked(_) | :ahead(false) and not has_warned {
       Log.line(
         "warning: replica {name} couldn't be checked, as this user may not read its cluster id or the primary's"
       )
@@ -249,9 +249,11 @@ fn watch_replica(replica: Size, settings: Settings) {
     }
 
     is_stranger = answer is :other_cluster
-    if is_lagging != was_lagging or is_stranger != was_stranger {
+    is_ahead = answer is :ahead(_)
+    if is_lagging != was_lagging or is_stranger != was_stranger or is_ahead != was_ahead {
       Log.line(match lag {
         none if is_stranger => "pausing: replica {name} belongs to another cluster"
+        none if is_ahead => "pausing: replica {name} is ahead of the primary"
         none => "pausing: the lag of replica {name} is unknown"
         some(behind) if is_lagging => "pausing: replica {name} is {behind} behind"
         some(_) => "replica {name} has caught up"
@@ -260,6 +262,7 @@ fn watch_replica(replica: Size, settings: Settings) {
 
     was_lagging = is_lagging
     was_stranger = is_stranger
+    was_ahead = is_ahead
     if not rest(settings.lag_interval) { return }
   }
 }

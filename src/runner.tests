@@ -156,7 +156,7 @@ test "a run needs no replicas" {
 test "nothing starts until every replica reports a small lag" {
   replica = each(0, 1)
   ReplicaHealth.states[replica] =
-    each(Health.behind(6s), :unchecked(6s), :unchecked(none), :stranger, :refuses, :hangs)
+    each(Health.behind(6s), :unchecked(6s), :unchecked(none), :ahead, :stranger, :refuses, :hangs)
   (status, _) = tasks.all(
     () => run(all_keys, usual),
     () => {
