@@ -230,6 +230,67 @@ test "a constraint that's only checked at the commit is a refusal for the data t
     == :failed(:bad_data("it already exists (violates once) (SQLSTATE 23505)"))
 }
 
+// Gives the table this trigger, whose body is in PL/pgSQL.
+fn set_trigger(name: Str, table: Str, timing: Str, body: Str) {
+  for statement in [
+    "drop function if exists {name} cascade",
+    "create function {name}() returns trigger language plpgsql as $$ begin {body}; return null; end $$",
+    "create constraint trigger {name} after insert or update on {table} initially {timing} for each row execute function {name}()",
+  ] {
+    execute(sql.any_sql(statement))
+  }
+}
+
+fn update_with_trigger(timing: Str, body: Str) -> Table.update {
+  set_trigger("on_order", `shop."Orders"`, timing, body)
+  on_table(orders, table => table.update(keys(2, 3)))
+}
+
+const sqlstates = """
+  0A000 21000 22003 22012 22P02 23000 23502 23503 23505 23514 23P01 27000 2F005 38000 40001 40P01
+  42501 42P01 44000 53100 54000 55000 55P03 57014 P0001 P0002 P0004 U1234 XX000
+  """
+
+test "however a check fails, it's the same failure whether or not the check is deferred" {
+  body = "raise sqlstate '{each(sqlstates.words().list())}'"
+  at_once = update_with_trigger("immediate", body)
+  expect at_once is :failed(_) and update_with_trigger("deferred", body) == at_once
+  expect cents() == [none, none, none, none, none]
+}
+
+test "an update succeeds if its deferred checks hold in the end, whatever they'd say on the way" {
+  execute("create table prices (cents int primary key)")
+  execute("create table entries (cents int references prices initially deferred, change int)")
+  set_trigger(
+    "is_balanced",
+    "entries",
+    "deferred",
+    "if sum(change) <> 0 from entries then raise 'unbalanced'; end if",
+  )
+
+  (price, debit, credit) = (
+    "insert into prices values (new.cents)",
+    "insert into entries values (new.cents, -1)",
+    "insert into entries values (new.cents, 1)",
+  )
+  body = each("{price}; {debit}; {credit}", "{debit}; {credit}; {price}")
+  expect update_with_trigger(each("immediate", "deferred"), body) == :updated(2)
+  expect on_table(orders, table => table.read_one<Int>("select count(*) from entries")) == 4
+}
+
+test "a deferred trigger's work is kept, and is done once" {
+  execute("create table audit (id bigint)")
+  expect update_with_trigger("deferred", "insert into audit values (new.id)") == :updated(2)
+  expect on_table(orders, table => table.read_one<Int>("select count(*) from audit")) == 2
+}
+
+test "a commit whose answer is lost is an outage, even after a check has been refused" {
+  expect update_with_trigger(
+    "deferred",
+    "assert current_query() = 'commit'; perform pg_terminate_backend(pg_backend_pid()), pg_sleep(9)",
+  ) == :failed(:unavailable("it may or may not have been done"))
+}
+
 // These hide Postgres's own functions, and play a standby.
 const standby: List<Text> = [
   "create function public.pg_is_in_recovery() returns bool return true",
