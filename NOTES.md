@@ -61,6 +61,8 @@
   The checkpoint stays on its first key, which may be below the key that the run names.
 - The server's own statement and lock timeouts split a range too. A deadlock or a refused connection
   doesn't, but a database that goes silent can't be told from a slow one.
+- Deferred checks are made once a range's whole update has been, within its `--timeout`. If one is refused
+  with class 23 or P0, they're undone and made again by the commit, which decides.
 - The checkpoint, the list and the key reached are saved together, every second if any has changed, and
   at the end. A failed save ends the run. A checkpoint that disagrees with the other two is damaged, and
   a release from before `--set-aside` says the same of any that has a list.

@@ -64,6 +64,9 @@ range has used up its attempts, or the database refuses to measure or update a b
 down, saves its place and names those keys, or the one key that their rows have. With `--set-aside`,
 it may carry on instead, as below.
 
+A timeout or a refusal from a deferred foreign key, constraint or trigger is handled just as it would be
+if that weren't deferred. A commit whose answer is lost is an outage, and its range is tried again.
+
 A run exits with 0 only when the backfill is complete. It exits with 1 if it failed, with 2 for a
 mistake in its options, settings or state folder, with 3 if only keys that are set aside are left, and
 by the signal if it was stopped. Progress goes to standard error.
@@ -150,6 +153,9 @@ using the folder, if there's no `--state`, or if it's given anything else.
   past a stuck replica, that's measured like any other, by the age of its last commit, so work goes on
   until that age is over `--max-lag`. It shows no lag at all if the primary is at just its position, or
   passes it during a question.
+- If a deferred trigger's own statements set off a second deferred check, that's first made after each
+  statement. A refusal of class 23 or P0 there is left for the commit to judge, but any other stands. If
+  that commit then fails with another class, it's taken for an outage.
 - Time while the whole machine sleeps isn't part of the age of a replica's answer. After it wakes, work
   can start for up to `--lag-interval` plus `--lag-timeout` on an old answer.
 
@@ -231,6 +237,7 @@ that it has reached, and its list of keys that are set aside.
   and the other cluster there are played by stand-in functions, and other users' sessions by a
   stand-in table. It hasn't been tried on a real streaming replica.
 - That a standby in DATABASE_URL is recognized, and that nothing that it says is taken for the primary's.
+- That a deferred check fails as it would if it weren't deferred, and passes if it holds in the end.
 - That a commit waits for the database's disk, and that an update runs in the database's time zone.
 - The connections: that each goes to the right server, that every worker has one, and that the
   database library doesn't retry an update by itself.
@@ -247,9 +254,6 @@ that it has reached, and its list of keys that are set aside.
 - That replicas are asked on time, that a run ends, and how retries are paced.
 - That a restart finishes the job after a kill, a power cut, a failing disk or a lost call, or leaves
   just the bad keys, on the list.
-
-The tests miss two known bugs. A lock timeout that comes at the commit is taken for an outage, and so
-are some refusals for bad data there, so nothing is split or set aside. See REVIEWS.md.
 
 ## What's checked as it runs
 At the start of each run it checks that the key is an integer with no nulls, that row-level security

@@ -14,6 +14,9 @@ const schema: Sql = """
 
 const command = "orders --set cents=price*100 --state state --batch 2 --workers 2"
 
+// This still has ranges to start by the time that a test sees its first update.
+const row_by_row = "orders --set cents=price*100 --state state --batch 1 --workers 2"
+
 fn with_database(settings: [Str] = [], scene: fn()) {
   test_db.run(main, [], autostart: false, settings: settings, existing: [schema], scene)
 }
@@ -328,9 +331,7 @@ test "a run whose connections come to lead to a standby leaves them, and finishe
     for statement in either_server.split(';') { execute(sql.any_sql(statement)) }
     url = "{test_db.url}&options=-c%20search_path%3Dpublic,pg_catalog"
     set_peer("sql", :slow(200ms))
-    process = start_command(
-      "DATABASE_URL={url} orders --set cents=price*100 --state state --batch 1 --workers 2"
-    )
+    process = start_command("DATABASE_URL={url} {row_by_row}")
     wait_for(1m, () => rows_left() < 6)
 
     // During a pause, only the questions about lag meet the standby.
@@ -503,7 +504,7 @@ test "a signal saves the place and ends the run, and the same command finishes t
     (signal, exit_code) =
       each((unix.SignalKind.int, 130), (unix.SignalKind.term, 143), (unix.SignalKind.hup, 129))
     set_peer("sql", :slow(200ms))
-    process = start_command("{command} --no-replicas")
+    process = start_command("{row_by_row} --no-replicas")
     wait_for(1m, () => rows_left() < 6)
     process.signal(signal)
     expect process.wait_for_exit(1m) == exit_code
@@ -513,7 +514,7 @@ test "a signal saves the place and ends the run, and the same command finishes t
       "backfill: stopped. Run the same command to resume at key {(6 - left) * 10 + 1}.\n"
     )
 
-    expect run_command("{command} --no-replicas").stdout == "complete: {left} rows updated\n"
+    expect run_command("{row_by_row} --no-replicas").stdout == "complete: {left} rows updated\n"
     expect rows_left() == 0
   })
 }
@@ -521,7 +522,7 @@ test "a signal saves the place and ends the run, and the same command finishes t
 test "a stop waits for as long as --timeout lets a statement take" with scenarios {
   with_database(() => {
     set_peer("sql", :slow(200ms))
-    process = start_command("{command} --no-replicas --timeout 1h")
+    process = start_command("{row_by_row} --no-replicas --timeout 1h")
     wait_for(1m, () => rows_left() < 6)
     set_peer("sql", :slow(90s))
     wait(1s)

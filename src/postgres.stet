@@ -174,6 +174,17 @@ const commit_to_disk: Sql = """
 // what they would in any other session.
 const use_database_time_zone: Sql = "set local time zone default"
 
+// The library takes a failed commit for a lost one, unless it's of class 23 or P0. So the deferred
+// checks are made just before it. Those two classes are still left for the commit to judge, since a
+// deferred trigger's own statements may only pass their checks once it has made them all.
+fn make_deferred_checks(edit tx: db.Tx) {
+  _ = tx.savepoint(
+    early => early.execute_and_count(db.unchecked("set constraints all immediate"))
+  ) catch e {
+    if e.code.first_bytes(2) is not "23" | "P0" { fail e }
+  }
+}
+
 // A log without the library's notice that statements run in UTC, which isn't true of the updates.
 pub data WithoutUtcNotice {}
 
@@ -258,7 +269,9 @@ pub PostgresTable is Table {
         require_primary(edit tx)
         tx.execute(db.unchecked(commit_to_disk))
         tx.execute(db.unchecked(use_database_time_zone))
-        tx.execute_and_count(db.unchecked(statement))
+        count = tx.execute_and_count(db.unchecked(statement))
+        make_deferred_checks(edit tx)
+        count
       }) catch e {
         return :failed(problem_of(e))
       }
