@@ -719,6 +719,41 @@ test "a --set that names no column splits nothing and lists nothing" with scenar
   })
 }
 
+test "a --where that would escape its range is a syntax error" with scenarios {
+  with_database(() => {
+    condition = each("false) or (true", "cents is null) or (price = '1'")
+    result = run_command(
+      `orders --set cents=price*100 --state state --no-replicas --where "` + condition + `"`
+    )
+    expect result.exit_code == 1 and rows_left() == 6
+    expect result.stderr.lines().last()
+      == "backfill: gave up on keys 10 to 60: syntax error (SQLSTATE 42601). Run the same command to resume at key 10."
+  })
+}
+
+const with_parentheses: List<Text> = [
+  `"(cents is null) or (price::text = ')')"`,
+  `"cents is null -- )"`,
+  `"cents is null /* ) */"`,
+  `'"odd)name" <> $$)$$ /* ) */ -- ('`,
+]
+
+test "a --where may have parentheses in its strings, names and comments" with scenarios {
+  with_database(() => {
+    execute("alter table orders add \"odd)name\" text default ''")
+    expect run_command("{command} --no-replicas --where {each(with_parentheses)}").stdout
+      == "complete: 6 rows updated\n"
+    expect rows_left() == 0
+  })
+}
+
+test "a --where isn't judged without a database" with scenarios {
+  scenarios.run(main, autostart: false, () => {
+    expect refusal_of("{command} --no-replicas --where {each(with_parentheses)}")
+      .contains("DATABASE_URL")
+  })
+}
+
 const at_19001 = `"checkpoint":{"resume_at":19001}` + with_id
 
 const two_listed = `"checkpoint":{"resume_at":19997}`
