@@ -132,6 +132,45 @@ test "a comment or an `or` in the operator's SQL doesn't widen an update" {
   expect cents() == [none, 7, none, 7, none]
 }
 
+// Each of these may close what a statement has put around the condition, or open it again, or hide
+// something that would.
+const brackets: List<Text> = [
+  "", "(", ")", "then true end", "case when", "/* (", ") */", "-- )\n", "and ')' <> '", "' and",
+]
+
+test "a condition updates just the rows of the range that it selects by itself, or none if it can't" {
+  left = each(brackets)
+  test_db.connect(db.all_read_committed(), database => with db.Db = database {
+    for mark, right in brackets {
+      condition = "price = 2 {left} or {right} price > 3"
+      job = Job { ..orders, assignments: "cents = {mark}", condition }
+      outcome = PostgresTable.new(database, job).update(keys(2, 50))
+      updated =
+        db.all<Int>(db.unchecked("select id from shop.\"Orders\" where cents = {mark} order by id"))
+      selected = db.all<Int>(
+        db.unchecked(sql.any_sql("select id from shop.\"Orders\" where {condition} order by id"))
+      ) catch e {
+        expect (condition, outcome, updated.size) == (condition, :failed(problem_of(e)), 0)
+        continue
+      }
+
+      expect (condition, updated) == (condition, selected.filter(key => 2 <= key <= 50))
+      expect outcome == :updated(updated.size)
+    }
+  })
+}
+
+test "a condition can't escape its range by closing what --set has left open" {
+  (assignments, condition) = each(
+    ("cents = 1 /*", "true -- */ where (true"),
+    ("cents = length($$", "true -- $$) where (true"),
+    ("cents = 1 /*", "true -- */ where case when true"),
+  )
+  expect on_table(Job { ..orders, assignments, condition }, table => table.update(keys(2, 3)))
+    == :failed(:rejected("syntax error (SQLSTATE 42601)"))
+  expect cents() == [none, none, none, none, none]
+}
+
 test "--set may have an escape in a string" {
   job = Job { ..orders, assignments: `cents = ascii(E'\n')` }
   expect on_table(job, table => table.update(keys(2, 2))) == :updated(1)
