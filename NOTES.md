@@ -20,6 +20,7 @@
 13. When `--resume-at` exits with 2, it has created and changed nothing.
 14. A job is only complete once its rows are done on the primary, wherever DATABASE_URL leads. Neither
     a standby's answer nor its refusal is ever taken for the primary's.
+15. `--where` can only narrow the rows of a range.
 
 ## Other rules
 - A run covers the listed keys, and the keys from the one reached to the highest that the table had when

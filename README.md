@@ -48,7 +48,8 @@ the `--state` folder, so give each job its own. A row may be updated more than o
 | `--lag-interval TIME` | 1s | How often each replica is asked |
 | `--lag-timeout TIME` | 2s | A replica that takes longer to answer counts as lagging |
 
-Each option can be given once. To fill in several columns, write `--set 'a = 1, b = 2'`.
+Each option can be given once. To fill in several columns, write `--set 'a = 1, b = 2'`. A `--where` has to
+be one whole condition. One such as `false) or (true` is a syntax error, and changes no row.
 
 A run may have at most half as many workers as the primary has free connections, rounded down. Free
 means the server's limit, less those that are reserved and those that others are using. With more, it
@@ -238,6 +239,7 @@ that it has reached, and its list of keys that are set aside.
   stand-in table. It hasn't been tried on a real streaming replica.
 - That a standby in DATABASE_URL is recognized, and that nothing that it says is taken for the primary's.
 - That a deferred check fails as it would if it weren't deferred, and passes if it holds in the end.
+- That a `--where` can only narrow the rows of a range. The server parses it for that in each update.
 - That a commit waits for the database's disk, and that an update runs in the database's time zone.
 - The connections: that each goes to the right server, that every worker has one, and that the
   database library doesn't retry an update by itself.

@@ -48,7 +48,7 @@ pub type PostgresTable {
   quoted_table: Text,  // the same names, as text
   quoted_key: Text,
   assignments: Text,
-  condition: Text,
+  condition: Text?,
 }
 
 fn quoted(name: Str) -> Text { `"` + name.replace(`"`, `""`) + `"` }
@@ -62,7 +62,7 @@ pub fn PostgresTable.new(database: db.Database, job: Job) -> PostgresTable {
     quoted_table: job.table.split('.').map(quoted).join("."),
     quoted_key: quoted(job.key),
     assignments: "{job.assignments}\n",
-    condition: "{job.condition else "true"}\n",
+    condition: job.condition.map(text => "{text}\n"),
   }
 }
 
@@ -195,6 +195,20 @@ pub WithoutUtcNotice is Log {
   }
 }
 
+// This is all text, because beside a value or a name the library refuses some valid strings, such
+// as E'\n'. The server still only accepts a single statement.
+fn PostgresTable.update_where(self, filter: Str) -> Text {
+  "update {@quoted_table} set {@assignments} where {filter}"
+}
+
+// A condition could close the parentheses that an update puts around it. So the server first parses
+// it inside a `case`, without running it. Only one that's whole is valid in both places.
+fn PostgresTable.require_whole_condition(self, edit tx: db.Tx) {
+  condition = @condition else return
+  trial = @update_where("false and case when {condition} then true end")
+  tx.execute(db.unchecked(sql.any_sql("explain {trial}")))
+}
+
 pub PostgresTable is Table {
   fn key_bounds(self) -> Table.key_bounds {
     survey = @read_one<Survey>("""
@@ -256,12 +270,9 @@ pub PostgresTable is Table {
     // An update is only confirmed once its transaction has committed.
     claim if result is :updated(_) { db.transaction returned _ }
 
-    // This is all text, because beside a value or a name the library refuses some valid strings,
-    // such as E'\n'. The server still only accepts a single statement.
-    statement = sql.any_sql("""
-      update {@quoted_table} set {@assignments}
-      where {@quoted_key} between {keys.first} and {keys.last} and ({@condition})
-      """)
+    statement = @update_where(
+      "{@quoted_key} between {keys.first} and {keys.last} and ({@condition else "true"})"
+    )
 
     // The library cancels a late statement at the server only if it's in a transaction.
     rows = with db.Db = @database {
@@ -269,7 +280,8 @@ pub PostgresTable is Table {
         require_primary(edit tx)
         tx.execute(db.unchecked(commit_to_disk))
         tx.execute(db.unchecked(use_database_time_zone))
-        count = tx.execute_and_count(db.unchecked(statement))
+        @require_whole_condition(edit tx)
+        count = tx.execute_and_count(db.unchecked(sql.any_sql(statement)))
         make_deferred_checks(edit tx)
         count
       }) catch e {

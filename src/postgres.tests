@@ -109,7 +109,12 @@ test "every partition's rows are found and updated" {
   execute("create table shop.high partition of shop.parts default")
   execute("insert into shop.parts (id) values (-32768), (1), (32767)")
 
-  job = Job { ..orders, table: "shop.parts" }
+  job = Job {
+    ..orders,
+    table: "shop.parts",
+    condition: each<Text?>(none, "shop.parts.cents is null"),
+  }
+
   all_keys = keys(-32768, 32767)
   expect on_table(job, table => table.key_bounds()) == :found(all_keys)
   expect on_table(job, table => table.batch_end(all_keys, 2)) == :found(1)
