@@ -754,6 +754,20 @@ test "a --where isn't judged without a database" with scenarios {
   })
 }
 
+const index_warning =
+  "warning: the key id has no suitable index, so this may be slow. It needs a plain B-tree\n"
+
+test "a run warns of a key that only has a BRIN index, and carries on" with scenarios {
+  with_database(() => {
+    execute("alter table orders drop constraint orders_pkey")
+    execute("create index on orders using brin (id)")
+    expect run_command("{command} --no-replicas") == CommandResult {
+      stdout: "complete: 6 rows updated\n",
+      stderr: "{index_warning}updating keys 10 to 60\n",
+    }
+  })
+}
+
 const at_19001 = `"checkpoint":{"resume_at":19001}` + with_id
 
 const two_listed = `"checkpoint":{"resume_at":19997}`
