@@ -38,7 +38,7 @@ the `--state` folder, so give each job its own. A row may be updated more than o
 | Option | Default | |
 |-|-|-|
 | `--where SQL` | every row | Update only the rows that match. This makes repeated work cheap |
-| `--key COLUMN` | `id` | An indexed integer column with no nulls, which `--set` doesn't change |
+| `--key COLUMN` | `id` | An integer column with a B-tree index and no nulls, which `--set` doesn't change |
 | `--workers N` | 4 | How many ranges to update at once, up to 1,000 and to half of the primary's free connections |
 | `--batch N` | 1000 | How many rows go in a range, however far apart their keys are |
 | `--timeout TIME` | 10s | A range that takes longer is split at its middle row, and both halves are tried |
@@ -50,6 +50,12 @@ the `--state` folder, so give each job its own. A row may be updated more than o
 
 Each option can be given once. To fill in several columns, write `--set 'a = 1, b = 2'`. A `--where` has to
 be one whole condition. One such as `false) or (true` is a syntax error, and changes no row.
+
+The key needs a valid B-tree index on all rows, whose first column is the key, in the default order or
+its exact reverse. A primary key will do, and so will `(id)`, `(id desc)` or `(id, s)`. BRIN, hash, partial
+and `(id desc nulls last)` indexes won't. Without one, each batch may read much of the table, so the run
+logs one warning of `no suitable index` and carries on. A partitioned table needs the index itself, and
+not just on its partitions. A view isn't checked.
 
 A run may have at most half as many workers as the primary has free connections, rounded down. Free
 means the server's limit, less those that are reserved and those that others are using. With more, it
@@ -240,6 +246,7 @@ that it has reached, and its list of keys that are set aside.
 - That a standby in DATABASE_URL is recognized, and that nothing that it says is taken for the primary's.
 - That a deferred check fails as it would if it weren't deferred, and passes if it holds in the end.
 - That a `--where` can only narrow the rows of a range. The server parses it for that in each update.
+- That a run warns if no index suits its key.
 - That a commit waits for the database's disk, and that an update runs in the database's time zone.
 - The connections: that each goes to the right server, that every worker has one, and that the
   database library doesn't retry an update by itself.

@@ -220,6 +220,12 @@ fn backfill(options: Options, table_name: Str, assignments: Str, state: Path) ->
   table = PostgresTable.new(primary, job)
   folder = StateFolder.open(state, job, table.identify(options.timeout))
   saved = folder.load()
+  if table.lacks_suitable_index(options.timeout) {
+    Log.line(
+      "warning: the key {job.key} has no suitable index, so this may be slow. It needs a plain B-tree"
+    )
+  }
+
   with Checkpoints = folder, Table = table, Replicas = PostgresReplicas { primary, replicas } {
     runner.backfill(saved, run_settings)
   }

@@ -139,6 +139,35 @@ pub fn PostgresTable.identify(self, timeout: Duration) -> TableId {
   id else panic("a select with no from has a row")
 }
 
+// Whether the table has no index that can list its keys in order, as finding a batch's end needs.
+// It's false of a view, and of a key that's missing or isn't an integer, which will be refused.
+pub fn PostgresTable.lacks_suitable_index(self, timeout: Duration) -> Bool {
+  // An indoption of 0 is `asc nulls last`, and 3 is `desc nulls first`.
+  answer = tasks.limit_waits(
+    timeout,
+    () => @read_one<Bool>("""
+      select exists (
+        select from pg_attribute join pg_class named on named.oid = attrelid
+        where attrelid = {@quoted_table}::text::regclass and relkind <> 'v'
+          and attname = (parse_ident({@quoted_key}))[1]::name
+          and atttypid::regtype::text in ('smallint', 'integer', 'bigint')
+          and not exists (
+            select from pg_index
+              join pg_opclass on pg_opclass.oid = indclass[0]
+              join pg_opfamily on pg_opfamily.oid = opcfamily
+              join pg_am on pg_am.oid = opfmethod
+            where indrelid = attrelid and indkey[0] = attnum and indisvalid and indpred is null
+              and amname = 'btree' and opfname = 'integer_ops' and indoption[0] in (0, 3)
+          )
+      )
+      """) catch e {
+      fail problem_of(e)
+    },
+  )
+
+  answer else panic("a select with no from has a row")
+}
+
 // The server's limit, less the connections that are reserved and those that others are using. It's
 // below zero if some of the reserved ones are in use.
 pub fn free_connections(server: db.Database, timeout: Duration) -> Int {
