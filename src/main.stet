@@ -179,8 +179,10 @@ fn backfill(options: Options, table_name: Str, assignments: Str, state: Path) ->
 
   claim before PostgresTable.new(_, job) { is_job_of(job, options) }
 
-  // A run that begins on a standby doesn't reach the state folder.
-  claim before StateFolder.open(_, _, _) { last postgres.is_standby returned false }
+  // A run that meets a standby at the start reaches neither the table nor the state folder.
+  claim before PostgresTable.new(server, _) {
+    lists_standby returned false and postgres.is_standby(server, _) returned false
+  }
 
   // A run with too many workers reaches neither the state folder nor the table's rows.
   claim before StateFolder.open(_, _, _) { has_room_for(options.workers) }
