@@ -431,10 +431,11 @@ fn read_standing(replica: db.Database, position: Position) -> Standing? {
 fn measure_lag(primary: db.Database, replica: db.Database) -> Replicas.lag {
   // No lag is reported without comparing the ids and the positions that the servers gave.
   claim if succeeds and result is not :unknown { Standing.answer returned result }
-  claim before Standing.answer(standing, _, written) {
+  claim before Standing.answer(standing, primary_id, written) {
     last read_standing returned some(given)
       and given == standing
       and last read_position returned some(position)
+      and primary_id == position.cluster_id
       and (written == position.written or read_written returned written)
   }
 
