@@ -1,5 +1,9 @@
 # Notes
 
+## Open questions
+- Should a DATABASE_URL that has only a standby, and also `target_session_attrs=read-write`, exit with 2?
+  The database library reports that as it does a primary that's down, so for now it exits with 1.
+
 ## Rules that must always hold
 1. The checkpoint never passes a range that isn't finished, however many later ranges are.
 2. The pieces of a split cover exactly the keys of the range that was split, including those with no

@@ -18,6 +18,7 @@ To install it elsewhere, copy the whole of out/.
 DATABASE_URL has to lead to the primary. If it leads to a standby when a run starts, or lists one that it
 could lead to, the run is refused with 2 and changes nothing. To list several hosts and follow a failover,
 add `target_session_attrs=read-write`. A standby that's first met after that check counts as an outage.
+So if one name or proxy leads now to the primary and now to a standby, a run may be slow or give up.
 
 If there are no replicas, leave out REPLICAS_URL and pass `--no-replicas`. Replicas have to be
 physical standbys. Another machine is reached by TLS unless its URL has `sslmode=disable`.

@@ -1,5 +1,7 @@
 # Reviews
 
+Bugs 1 to 5 below have been fixed, and the owner has settled that `--resume-at` never skips rows.
+
 ## 2027-01-06, of 46b1f57
 Three bugs. None of them skips a row or gives a false "complete".
 
