@@ -304,6 +304,16 @@ test "DATABASE_URL may list a server that's down, or ask for whichever can write
   })
 }
 
+test "a DATABASE_URL that asks for a server that can write, and has only a standby, is down"
+    with scenarios {
+  with_standby(() => {
+    url = "{standby_url}&target_session_attrs=read-write"
+    result = run_command("DATABASE_URL={url} {command} --no-replicas")
+    expect result.exit_code == 1 and result.stderr.contains("can't begin on orders")
+    expect read_file("state/checkpoint.json") is none
+  })
+}
+
 // With these functions, a session that's read-only is on a standby.
 const either_server = """
   create function pg_is_in_recovery() returns bool
@@ -631,6 +641,7 @@ test "without --status, a table, --set and --state are all needed" with scenario
   scenarios.run(main, autostart: false, () => {
     (arguments, complaint) = each(
       ("orders --state job", "--set is needed"),
+      ("orders --state job --no-replicas", "--set is needed"),
       ("orders --set cents=1", "--state is needed"),
       ("--set cents=1 --state job", "too few arguments for TABLE: expected 1"),
     )
@@ -969,5 +980,32 @@ test "the next run carries on from any key, even one with no row or too large fo
     expect run_command("--state state --resume-at {key}").stdout == "orders: reached key {key}\n"
     expect run_command("{command} --no-replicas").stdout == "complete: {rows} rows updated\n"
     expect rows_left() == 0
+  })
+}
+
+test "a job with keys listed on both sides of the key reached is shown, and only moved as asked"
+    with scenarios {
+  scenarios.run(main, autostart: false, () => {
+    list = `[[10000,"timed out"],[-7,"timed out"],[900,"division by zero (SQLSTATE 22012)"]]`
+    listed = `,"listed":{"reached":{"key":5000},"set_aside":` + list + "}"
+    _ = write_state("orders", `"checkpoint":{"resume_at":-7}` + with_id + listed)
+    printed = CommandResult {
+      stdout: "orders: reached key 5000\nkey -7: timed out\nkey 900: division by zero (SQLSTATE 22012)\nkey 10000: timed out\n",
+    }
+
+    expect run_command("--status=job") == printed
+    expect refusal_of("--state=job --resume-at=1 --workers=4").contains("--resume-at")
+    expect refusal_of("--status job --resume-at 1").contains("--status")
+    expect refusal_of("--resume-at 1").contains("--state")
+    expect run_command("--resume-at=5000 --state=job") == printed
+  })
+}
+
+test "--status and --resume-at both refuse a complete job that has a listed key" with scenarios {
+  scenarios.run(main, autostart: false, () => {
+    listed = `,"listed":{"reached":"end","set_aside":[[5,"timed out"]]}`
+    _ = write_state("orders", `"checkpoint":"complete"` + with_id + listed)
+    expect refusal_of(each("--state job --resume-at 1", "--status job"))
+      == "backfill: can't use the state in job: its checkpoint is damaged: it disagrees with the keys that are set aside\n"
   })
 }

@@ -127,6 +127,18 @@ test "a split that fails in any way is tried as often as --attempts allows" {
     }
 }
 
+test "the log says what each call that failed was for" with Log = system.FakeLog {} {
+  Table.batch_end.answer_next(:failed(:unavailable("down")))
+  Table.update.answer_next(:timed_out)
+  Table.middle_row.answer_next(:failed(:rejected("no")))
+  expect run(all_keys, Settings { ..usual, workers: 1 }).place == complete
+  expect Log.lines == [
+    "couldn't measure keys 1 to 100: the database is unavailable: down",
+    "couldn't update keys 1 to 10: timed out",
+    "couldn't split keys 1 to 10: no",
+  ]
+}
+
 test "a run outlasts a short outage" {
   Rows.is_down = true
   (status, _) = tasks.all(
@@ -239,6 +251,46 @@ test "each replica that can't be checked gets one warning, however its answers c
     expect Log.lines.count(line => line == "pausing: replica {name} belongs to another cluster")
       == 1
   }
+}
+
+test "the log says when a pause begins, ends or has a new cause, and doesn't repeat itself"
+    with Log = system.FakeLog {} {
+  healths: List<Health> = [
+    :behind(0s),
+    :behind(6s),
+    :behind(7s),
+    :refuses,
+    :ahead,
+    :ahead,
+    :stranger,
+    :refuses,
+    :behind(6s),
+    :behind(5s),
+    :unchecked(1s),
+    :unchecked(none),
+    :unchecked(0s),
+    :unchecked(1m),
+  ]
+  Rows.locked.add(1)  // This keeps the run going.
+  _ = tasks.cancel_when(
+    () => run(all_keys, Settings { ..usual, replicas: ["a"], timeout: 1m }),
+    () => for health in healths {
+      ReplicaHealth.states[0] = health
+      sim.sleep(3s)
+    },
+  )
+
+  expect Log.lines.filter(line => line.contains("replica")) == [
+    "pausing: replica a is 6s behind",
+    "pausing: replica a is ahead of the primary",
+    "pausing: replica a belongs to another cluster",
+    "pausing: the lag of replica a is unknown",
+    "replica a has caught up",
+    "warning: replica a couldn't be checked, as this user may not read its cluster id or the primary's",
+    "pausing: the lag of replica a is unknown",
+    "replica a has caught up",
+    "pausing: replica a is 60s behind",
+  ]
 }
 
 test "a pause of hours uses up no attempts, and the run goes on afterward" {
