@@ -77,7 +77,7 @@ fn perform(attempt: Attempt, settings: Settings) -> Outcome {
       :timed_out | :canceled => :failed(:timed_out)
       :malformed => :failed(:unavailable("its answer made no sense"))
     }
-    :split => match Table.middle_row(attempt.keys) {
+    :split(_) => match Table.middle_row(attempt.keys) {
       :found(none) => :found_middle(none)
       :found(some(middle)) if attempt.keys.has(middle.key) => :found_middle(middle)
       :failed(problem) => :failed(problem)
@@ -130,7 +130,7 @@ fn work(settings: Settings) {
         board_changed.wake_all()
         if outcome is :failed(problem) {
           Log.line(
-            "couldn't {attempt.action} {attempt.keys}: {system.unquoted_line(problem.text())}"
+            "couldn't {attempt.action.verb()} {attempt.keys}: {system.unquoted_line(problem.text())}"
           )
         }
 

@@ -1,5 +1,5 @@
 // All the state of a run, and the decisions about what to do next. It does no input or output.
-import ./attempts { Attempt, Outcome, Problem, covers }
+import ./attempts { Attempt, Outcome, Policy, Problem, covers }
 import ./progress { Place, Progress }
 import ./ranges { Range }
 import ./throttle { Report, Throttle }
@@ -60,7 +60,7 @@ pub type Schedule {
 
 spec fn Schedule.has_failed_before_splits(self, attempts: [Attempt]) -> Bool {
   every attempt in attempts {
-    if attempt.action is :split { @failed_updates.has(attempt.keys) }
+    if attempt.action is :split(_) { @failed_updates.has(attempt.keys) }
   }
 }
 
@@ -139,42 +139,8 @@ fn Schedule.has_room_for(self, key: Int) -> Bool {
   @progress.set_aside.has(key) or @progress.set_aside.size < @max_set_aside
 }
 
-// Returns why the run has to end after this outcome, which hasn't set a key aside.
-fn Schedule.reason_to_stop(
-  self,
-  attempt: Attempt,
-  outcome: Outcome,
-  follow_ups: [Attempt],
-) -> Stop? {
-  // A key that could only be set aside beyond the limit ends the run.
-  claim if attempt.reason_to_set_aside(outcome, @max_attempts) is some(problem) {
-    result == :list_full(attempt.keys, problem)
-  }
-
-  if attempt.reason_to_set_aside(outcome, @max_attempts) is some(problem) {
-    return :list_full(attempt.keys, problem)
-  }
-
-  used_up = follow_ups.first_where(next => next.is_used_up(@max_attempts))
-  match outcome {
-    :measured(_) | :updated(_) => none
-
-    // A key that has just been singled out gets its try alone, even if it has no attempts left.
-    :found_middle(some(_)) if @max_set_aside > 0 => none
-    :found_middle(none) if attempt.split_for is :bad_data(_) =>
-      :gave_up(attempt.keys, attempt.split_for)
-    :found_middle(_) => :gave_up((try used_up).keys_to_blame(), :timed_out)
-
-    // What becomes of an update that's to be split depends on its rows.
-    :failed(problem) if attempt.needs_split(problem, @max_set_aside > 0) => none
-
-    // A split gets all of its attempts, however it fails.
-    :failed(problem)
-      if used_up is not none
-        or (problem is :rejected(_) | :bad_data(_) and attempt.action is not :split) =>
-          :gave_up(attempt.keys_to_blame(), problem)
-    :failed(_) => none
-  }
+fn Schedule.policy(self) -> Policy {
+  Policy { max_attempts: @max_attempts, sets_aside: @max_set_aside > 0 }
 }
 
 // Returns the reason, if this sets the attempt's key aside.
@@ -184,7 +150,7 @@ pub fn Schedule.record_outcome(
   outcome: Outcome,
   now: MonotonicTime,
 ) -> Problem? {
-  require if outcome is :measured(batch_end) { attempt.keys.has(batch_end) }
+  require attempt.can_end_in(outcome)
 
   // Only a confirmed update finishes a key.
   claim every key: Int {
@@ -204,16 +170,20 @@ pub fn Schedule.record_outcome(
     }
   }
 
-  // A key that has come to it is listed with its reason, and the run goes on, unless it's new and
-  // the list is full.
-  claim match attempt.reason_to_set_aside(outcome, @max_attempts) {
-    some(problem) => if (old @progress).set_aside.has(attempt.keys.first)
+  // The verdict is carried out. A key that has come to it is listed with its reason, and the run
+  // goes on, unless it's new and the list is full.
+  claim match attempt.verdict(outcome, @policy(), now) {
+    :go_on(next) => result is none and @stop == old @stop and next.all(one => @waiting.has(one))
+    :set_aside(problem) => if (old @progress).set_aside.has(attempt.keys.first)
         or (old @progress).set_aside.size < @max_set_aside {
       result == problem and @progress.set_aside.has(attempt.keys.first) and @stop == old @stop
     } else {
-      result is none and @stop is not none
+      result is none
+        and @waiting.has(attempt)
+        and @stop == (old @stop else :list_full(attempt.keys, problem))
     }
-    none => result is none
+    :give_up(keys, problem) =>
+      result is none and @waiting.has(attempt) and @stop == (old @stop else :gave_up(keys, problem))
   }
 
   claim @failed_updates
@@ -223,37 +193,42 @@ pub fn Schedule.record_outcome(
       old @failed_updates
     }
 
-  claim if result is none {
-    every next in attempt.follow_ups(outcome, now, @max_set_aside > 0) { @waiting.has(next) }
-  }
-
   at = @running.find(attempt) else panic("only an attempt that was started can end")
   if attempt.action is :update and outcome is :failed(_) {
     @failed_updates = proof_only(@failed_updates + [attempt.keys])
   }
 
-  if attempt.reason_to_set_aside(outcome, @max_attempts) is some(problem)
-      and @has_room_for(attempt.keys.first) {
-    @progress.put_on_list(attempt.keys.first, problem.text())
-    _ = @running.remove(at)
-    return problem
+  // Keys that end the run go back in the queue, since they aren't finished.
+  follow_ups: List<Attempt> = match attempt.verdict(outcome, @policy(), now) {
+    :go_on(next) => next
+    :set_aside(problem) if @has_room_for(attempt.keys.first) => {
+      @progress.put_on_list(attempt.keys.first, problem.text())
+      _ = @running.remove(at)
+      return problem
+    }
+    :set_aside(problem) => {
+      @wind_down(:list_full(attempt.keys, problem))
+      [attempt]
+    }
+    :give_up(keys, problem) => {
+      @wind_down(:gave_up(keys, problem))
+      [attempt]
+    }
   }
 
-  follow_ups = attempt.follow_ups(outcome, now, @max_set_aside > 0)
   _ = @running.remove(at)
   @waiting.extend(follow_ups)
 
   // Until a split has been tried, it isn't known whether a timeout has used up a range's attempts.
   // Of the rest, listed keys go first, and then the lowest, which hold the checkpoint back the
   // most.
-  @waiting.sort_by(next => (next.action is not :split, not next.is_listed, next.keys.first))
+  @waiting.sort_by(next => (next.action is not :split(_), not next.is_listed, next.keys.first))
 
   if outcome is :updated(rows) {
     @progress.finish(attempt.keys)
     @rows_updated += rows
   }
 
-  if @reason_to_stop(attempt, outcome, follow_ups) is some(reason) { @wind_down(reason) }
   none
 }
 

@@ -24,7 +24,7 @@ fn Schedule.start_batch(edit self, batch: Range, now: MonotonicTime) -> Attempt 
 // Starts the split of keys 1 to 10, and finds a row for each.
 fn Schedule.split_first_batch(edit self, now: MonotonicTime) {
   middle = Middle { key: 5, rows_below: 4, rows_above: 5 }
-  _ = @record_outcome(@start(:split, keys(1, 10), now), :found_middle(middle), now)
+  _ = @record_outcome(@start(:split(:timed_out), keys(1, 10), now), :found_middle(middle), now)
 }
 
 test "ranges may end in any order, and workers leave when all have" {
