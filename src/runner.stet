@@ -17,7 +17,7 @@ pub const save_timeout = 30s
 pub data Settings {
   workers: Count,
   batch_rows: Count,
-  timeout: Duration,  // for each statement on the table
+  timeout: Duration,  // for each call on the table, however many statements that sends
   max_attempts: Count,
   max_set_aside: Size,
   replicas: List<Text>,  // their names, in the order that Replicas numbers them
@@ -65,7 +65,8 @@ fn perform(attempt: Attempt, settings: Settings) -> Outcome {
     last Table.middle_row(attempt.keys) returned :found(found) and found == middle
   }
 
-  // It sends one statement, at once. A retry or a delay here wouldn't know about lag or a stop.
+  // It makes one call on the table, at once. A retry or a delay here wouldn't know about lag or a
+  // stop.
   claim Table.update.calls.size + Table.batch_end.calls.size + Table.middle_row.calls.size <= 1
   claim before Table.update(keys) { keys == attempt.keys }
   claim never uses tasks except [tasks.limit_waits, Table]
@@ -101,7 +102,7 @@ fn work(settings: Settings) {
 
   claim never uses Table except [perform]
 
-  // Permission doesn't keep: it asks again after each statement and each wait.
+  // Permission doesn't keep: it asks again after each call and each wait.
   claim before perform(_, _) {
     after perform(_, _) returned _ { next_step called }
   }
@@ -349,7 +350,7 @@ fn run_tasks(keys: Range?, settings: Settings) -> Status {
   claim never uses Board.record_outcome except [record_outcome]
   claim never uses Board.record_lag except [record_lag]
 
-  // A cancel doesn't reach the workers, so that their statements can finish. It only ends the tasks
+  // A cancel doesn't reach the workers, so that their calls can finish. It only ends the tasks
   // beside them, which also end when the workers do.
   status = tasks.cancel_when(
     () => {
@@ -379,7 +380,7 @@ spec fn is_new_schedule(schedule: Schedule, progress: Progress, settings: Settin
     and schedule.throttle.reports.all(report => report is none)
 }
 
-fn run(keys: Range?, settings: Settings, listed: Map<Int, Text> = Map()) -> Status {
+fn run(keys: Range?, listed: Map<Int, Text>, settings: Settings) -> Status {
   // There's one schedule. It has all these keys, the operator's limits, and a place for each
   // replica that's still waiting for its first answer.
   claim Schedule.new.calls.size <= 1
@@ -400,7 +401,7 @@ fn run(keys: Range?, settings: Settings, listed: Map<Int, Text> = Map()) -> Stat
   report_lifetime = settings.lag_interval + settings.lag_timeout
   throttle = Throttle.new(settings.replicas.size, settings.max_lag, report_lifetime)
   with Board = Schedule.new(
-    keys, listed, settings.workers, settings.max_attempts, throttle, settings.max_set_aside,
+    keys, listed, settings.workers, settings.max_attempts, settings.max_set_aside, throttle,
   ) {
     run_tasks(keys, settings)
   }
@@ -443,7 +444,7 @@ fn complete_without_work() -> Status {
 // none, and saves how far it got. Canceling the calling task tells it to stop.
 pub fn backfill(saved: Place?, settings: Settings) -> Status {
   // A run is given all the keys that are left and no others, and the caller's own settings.
-  claim before run(keys, given, listed) {
+  claim before run(keys, listed, given) {
     given == settings and last key_bounds returned bounds and every key: Int {
       (keys is some(range) and range.has(key)) == is_left(key, bounds, saved)
         and listed.has(key) == is_listed(key, saved)
@@ -478,5 +479,5 @@ pub fn backfill(saved: Place?, settings: Settings) -> Status {
   }
 
   if keys is some(range) { Log.line("updating {range}") }
-  run(keys, settings, start.set_aside)
+  run(keys, start.set_aside, settings)
 }

@@ -26,8 +26,11 @@ with Checkpoints = FakeCheckpoints {}
 with ReplicaHealth = ReplicaStates { states: [:behind(0s), :behind(5s)] },
   Replicas = FakeReplicas {}
 
+// Runs over these keys, with none listed.
+fn run_afresh(keys: Range, settings: Settings) -> Status { run(keys, Map(), settings) }
+
 test "every row is updated once, by as many workers as were asked for" {
-  expect run(all_keys, usual) == Status { place: complete, rows_updated: 100, stop: none }
+  expect run_afresh(all_keys, usual) == Status { place: complete, rows_updated: 100, stop: none }
   expect Rows.filled.size == 100
   expect Rows.updates.size == 10
   expect Rows.most_running == 3
@@ -36,13 +39,13 @@ test "every row is updated once, by as many workers as were asked for" {
 test "keys that are far apart still make full batches" {
   Rows.keys = [Int.min_value(), -5, 1 << 40, Int.max_value()]
   widest = Range { first: Int.min_value(), last: Int.max_value() }
-  expect run(widest, Settings { ..usual, batch_rows: 2 }).place == complete
+  expect run_afresh(widest, Settings { ..usual, batch_rows: 2 }).place == complete
   expect Rows.filled.size == 4 and Rows.updates.size == 2
 }
 
 test "ranges that are too slow are split until they fit" {
   Rows.time_per_row = 300ms
-  expect run(all_keys, usual).place == complete
+  expect run_afresh(all_keys, usual).place == complete
   expect Rows.filled.size == 100
 }
 
@@ -56,7 +59,7 @@ test "twenty slow rows cost three timeouts, even if the last key is far from the
 test "an update with no answer is split if it was late, and repeated if the answer was garbled" {
   (answer, next_last) = each<(Table.update, Int)>((:timed_out, 5), (:canceled, 5), (:malformed, 10))
   Table.update.answer_next(answer)
-  expect run(all_keys, Settings { ..usual, workers: 1 })
+  expect run_afresh(all_keys, Settings { ..usual, workers: 1 })
     == Status { place: complete, rows_updated: 100, stop: none }
   expect Rows.updates[0].keys == Range { first: 1, last: next_last }
 }
@@ -64,7 +67,7 @@ test "an update with no answer is split if it was late, and repeated if the answ
 test "a key that keeps timing out is the only one left, and the checkpoint stays on it" {
   Rows.locked.add(37)
   stuck = Range { first: 37, last: 37 }
-  expect run(all_keys, usual)
+  expect run_afresh(all_keys, usual)
     == Status { place: at_key(37), rows_updated: 99, stop: :gave_up(stuck, :timed_out) }
   expect Rows.updates.count(update => update.keys == stuck) == 4
 }
@@ -81,7 +84,7 @@ test "a range whose rows have one key gets that key's attempts, and the run name
 test "a range with no rows isn't split, and isn't skipped" {
   Rows.keys = []
   for _ in 0..4 { Table.update.answer_next(:timed_out) }
-  expect run(all_keys, usual)
+  expect run_afresh(all_keys, usual)
     == Status { place: at_key(1), rows_updated: 0, stop: :gave_up(all_keys, :timed_out) }
   expect Table.update.calls.map(call => call.args.keys) == List.filled(4, all_keys)
 }
@@ -90,7 +93,7 @@ test "a range that couldn't be split is split after all, once it has rows of oth
   Rows.keys = [50]
   Rows.locked.add(50)
   (status, _) = tasks.all(
-    () => run(all_keys, usual),
+    () => run_afresh(all_keys, usual),
     () => {
       sim.sleep(1.5s)
       Rows.keys = [20, 50, 80]
@@ -113,7 +116,7 @@ test "a split that fails in any way is tried as often as --attempts allows" {
   Table.update.answer_next(:timed_out)
   for _ in 0..failures { Table.middle_row.answer_next(answer) }
 
-  status = run(all_keys, Settings { ..usual, workers: 1 })
+  status = run_afresh(all_keys, Settings { ..usual, workers: 1 })
   expect Table.middle_row.calls.size == 4
   expect status
     == if failures < 4 {
@@ -131,7 +134,7 @@ test "the log says what each call that failed was for" with Log = system.FakeLog
   Table.batch_end.answer_next(:failed(:unavailable("down")))
   Table.update.answer_next(:timed_out)
   Table.middle_row.answer_next(:failed(:rejected("no")))
-  expect run(all_keys, Settings { ..usual, workers: 1 }).place == complete
+  expect run_afresh(all_keys, Settings { ..usual, workers: 1 }).place == complete
   expect Log.lines == [
     "couldn't measure keys 1 to 100: the database is unavailable: down",
     "couldn't update keys 1 to 10: timed out",
@@ -142,7 +145,7 @@ test "the log says what each call that failed was for" with Log = system.FakeLog
 test "a run outlasts a short outage" {
   Rows.is_down = true
   (status, _) = tasks.all(
-    () => run(all_keys, usual),
+    () => run_afresh(all_keys, usual),
     () => {
       sim.sleep(5s)
       Rows.is_down = false
@@ -154,7 +157,7 @@ test "a run outlasts a short outage" {
 
 test "a refused update isn't tried again" {
   Rows.refused.add(15)
-  status = run(all_keys, usual)
+  status = run_afresh(all_keys, usual)
   batch = Range { first: 11, last: 20 }
   expect status.place == at_key(11)
   expect status.stop == :gave_up(batch, :bad_data("a constraint is violated"))
@@ -162,7 +165,7 @@ test "a refused update isn't tried again" {
 }
 
 test "a run needs no replicas" {
-  expect run(all_keys, Settings { ..usual, replicas: [] }).place == complete
+  expect run_afresh(all_keys, Settings { ..usual, replicas: [] }).place == complete
 }
 
 test "nothing starts until every replica reports a small lag" {
@@ -170,7 +173,7 @@ test "nothing starts until every replica reports a small lag" {
   ReplicaHealth.states[replica] =
     each(Health.behind(6s), :unchecked(6s), :unchecked(none), :ahead, :stranger, :refuses, :hangs)
   (status, _) = tasks.all(
-    () => run(all_keys, usual),
+    () => run_afresh(all_keys, usual),
     () => {
       sim.sleep(10m)
       expect Table.batch_end never called
@@ -195,7 +198,7 @@ test "a run pauses when a replica gets into trouble, and lets its running update
   trouble = each(Trouble.all)
   Rows.time_per_row = 70ms
   (status, _) = tasks.all(
-    () => run(all_keys, Settings { ..usual, workers: 1 }),
+    () => run_afresh(all_keys, Settings { ..usual, workers: 1 }),
     () => {
       sim.sleep(1.5s)
       ReplicaHealth.states[1] = trouble.health
@@ -215,7 +218,7 @@ test "one bad answer stops work at once, and not only when the last good one run
   replica = each(0, 1)
   Rows.time_per_row = 70ms
   _ = tasks.cancel_when(
-    () => run(all_keys, Settings { ..usual, workers: 1, lag_timeout: 1h }),
+    () => run_afresh(all_keys, Settings { ..usual, workers: 1, lag_timeout: 1h }),
     () => {
       sim.sleep(500ms)
       ReplicaHealth.states[replica] = each(Health.behind(5s + 1us), :stranger, :refuses)
@@ -230,7 +233,7 @@ test "replicas are asked as often, and waited for as long, as the operator says"
   sim.set_max_delay(0ms)
   ReplicaHealth.states[1] = :hangs
   settings = Settings { ..usual, lag_interval: 7s, lag_timeout: 3s }
-  _ = tasks.cancel_when(() => run(all_keys, settings), () => sim.sleep(69s))
+  _ = tasks.cancel_when(() => run_afresh(all_keys, settings), () => sim.sleep(69s))
   expect Replicas.lag.calls.count(call => call.args.replica == 0) == 10  // every 7s
   expect Replicas.lag.calls.count(call => call.args.replica == 1) == 7   // every 10s
 }
@@ -239,7 +242,7 @@ test "each replica that can't be checked gets one warning, however its answers c
     with Log = system.FakeLog {} {
   ReplicaHealth.states = [:behind(1h), :behind(0s)]
   _ = tasks.cancel_when(
-    () => run(all_keys, usual),
+    () => run_afresh(all_keys, usual),
     () => for health in [Health.unchecked(1h), :refuses, :stranger, :behind(1h), :unchecked(none)] {
       ReplicaHealth.states = [health, health]
       sim.sleep(3s)
@@ -273,7 +276,7 @@ test "the log says when a pause begins, ends or has a new cause, and doesn't rep
   ]
   Rows.locked.add(1)  // This keeps the run going.
   _ = tasks.cancel_when(
-    () => run(all_keys, Settings { ..usual, replicas: ["a"], timeout: 1m }),
+    () => run_afresh(all_keys, Settings { ..usual, replicas: ["a"], timeout: 1m }),
     () => for health in healths {
       ReplicaHealth.states[0] = health
       sim.sleep(3s)
@@ -296,7 +299,7 @@ test "the log says when a pause begins, ends or has a new cause, and doesn't rep
 test "a pause of hours uses up no attempts, and the run goes on afterward" {
   ReplicaHealth.states[0] = :behind(1h)
   (status, _) = tasks.all(
-    () => run(all_keys, Settings { ..usual, max_attempts: 1, lag_interval: 1m }),
+    () => run_afresh(all_keys, Settings { ..usual, max_attempts: 1, lag_interval: 1m }),
     () => {
       sim.sleep(3h)
       ReplicaHealth.states[0] = :behind(0s)
@@ -321,7 +324,7 @@ test "a good answer counts only if it's read in time" {
   sim.set_max_delay(0ms)
   (delay, rows_updated) = each((2s, 100), (2.01s, 0))
   status = with Replicas = LateReplicas { delay } {
-    tasks.cancel_when(() => run(all_keys, usual), () => sim.sleep(1m))
+    tasks.cancel_when(() => run_afresh(all_keys, usual), () => sim.sleep(1m))
   }
 
   expect status.rows_updated == rows_updated
@@ -330,7 +333,7 @@ test "a good answer counts only if it's read in time" {
 test "the checkpoint is saved while the run goes on, but not past a slow range" {
   Rows.locked.add(37)
   _ = tasks.all(
-    () => run(all_keys, Settings { ..usual, timeout: 1m }),
+    () => run_afresh(all_keys, Settings { ..usual, timeout: 1m }),
     () => {
       sim.sleep(30s)
       expect Rows.filled.size == 90
@@ -344,7 +347,7 @@ test "the checkpoint is saved while the run goes on, but not past a slow range" 
 
 test "when told to stop, it starts nothing, lets its updates end and saves its place" {
   Rows.time_per_row = 80ms
-  status = tasks.cancel_when(() => run(all_keys, usual), () => sim.sleep(1.2s))
+  status = tasks.cancel_when(() => run_afresh(all_keys, usual), () => sim.sleep(1.2s))
   expect status == Status { place: at_key(61), rows_updated: 60, stop: :asked }
   expect Rows.updates.size == 6
   expect Checkpoints.saved == at_key(61)
@@ -361,7 +364,7 @@ test "whenever it's told to stop, no update starts later and none is cut short" 
   Rows.time_per_row = 7ms
   stop_at = Clock.monotonic() + 1ms * stop_after
   status = tasks.cancel_when(
-    () => run(all_keys, Settings { ..usual, workers, batch_rows: 2 }),
+    () => run_afresh(all_keys, Settings { ..usual, workers, batch_rows: 2 }),
     () => sim.sleep(1ms * stop_after),
   )
 
@@ -376,7 +379,7 @@ test "a stop that comes before the first range starts nothing" {
   status = tasks.cancel_when(
     () => {
       _ = tasks.sleep(forever)
-      run(all_keys, settings)
+      run_afresh(all_keys, settings)
     },
     () => sim.sleep(1s),
   )
@@ -388,27 +391,27 @@ test "a stop that comes before the first range starts nothing" {
 test "a stop doesn't wait for a replica or for a retry" {
   if each(true, false) { ReplicaHealth.states[0] = :hangs } else { Rows.is_down = true }
   began = Clock.monotonic()
-  status = tasks.cancel_when(() => run(all_keys, usual), () => sim.sleep(4s))
+  status = tasks.cancel_when(() => run_afresh(all_keys, usual), () => sim.sleep(4s))
   expect status == Status { place: at_key(1), rows_updated: 0, stop: :asked }
   expect Clock.monotonic() - began < 4.1s
 }
 
 test "an update that times out during a stop is left for the restart" {
   Rows.locked.add(15)
-  status = tasks.cancel_when(() => run(all_keys, usual), () => sim.sleep(900ms))
+  status = tasks.cancel_when(() => run_afresh(all_keys, usual), () => sim.sleep(900ms))
   expect status == Status { place: at_key(11), rows_updated: 90, stop: :asked }
   expect Table.middle_row never called
 }
 
 test "a run that can't save its place ends, and says so" {
   Checkpoints.is_full = true
-  expect run(all_keys, usual) fails CantSave { reason: "the disk is full" }
+  expect run_afresh(all_keys, usual) fails CantSave { reason: "the disk is full" }
   expect Rows.filled.size < 100
 }
 
 test "one failed save ends the run, which then saves its place" {
   Checkpoints.save.answer_next(:failed("the disk is full"))
-  status = run(all_keys, usual)
+  status = run_afresh(all_keys, usual)
   expect status.stop == :cant_save("the disk is full")
   expect Checkpoints.saved == status.place
 }
@@ -692,7 +695,7 @@ test "a range whose rows have one key is cut around it, and the key is tried alo
 test "a good key isn't blamed for a bad row that was deleted before the split" {
   Rows.keys = [50]
   Table.update.answer_next(:failed(each(Problem.bad_data(refusal), :timed_out)))
-  expect run(all_keys, Settings { ..lenient, max_attempts: 1 })
+  expect run_afresh(all_keys, Settings { ..lenient, max_attempts: 1 })
     == Status { place: complete, rows_updated: 1, stop: none }
 }
 
@@ -701,7 +704,7 @@ test "a range with no rows fails as it does without --set-aside, even if it's a 
   keys = each(all_keys, Range.of_key(1))
   (problem, tries) = each((Problem.bad_data(refusal), 1), (Problem.timed_out, 4))
   for _ in 0..tries { Table.update.answer_next(:failed(problem)) }
-  expect run(keys, lenient)
+  expect run_afresh(keys, lenient)
     == Status { place: at_key(1), rows_updated: 0, stop: :gave_up(keys, problem) }
   expect Table.update.calls.size == tries
 }
@@ -710,7 +713,7 @@ test "any other failure splits nothing and lists nothing" {
   keys = each(Range { first: 1, last: 10 }, Range.of_key(1))
   (problem, tries) = each((Problem.rejected("no"), 1), (Problem.unavailable("down"), 4))
   for _ in 0..tries { Table.update.answer_next(:failed(problem)) }
-  expect run(keys, lenient)
+  expect run_afresh(keys, lenient)
     == Status { place: at_key(1), rows_updated: 0, stop: :gave_up(keys, problem) }
   expect Table.middle_row never called
 }
@@ -728,7 +731,7 @@ test "a key isn't set aside because it couldn't be measured or looked up" {
     }
   }
 
-  expect run(key, lenient).stop == :gave_up(key, problem)
+  expect run_afresh(key, lenient).stop == :gave_up(key, problem)
   expect Checkpoints.saved == at_key(1)
 }
 

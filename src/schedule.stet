@@ -69,8 +69,8 @@ pub fn Schedule.new(
   listed: Map<Int, Text>,
   workers: Count,
   max_attempts: Count,
+  max_set_aside: Size,
   take throttle: Throttle,
-  max_set_aside: Size = 0,
 ) -> Schedule {
   claim identical(result.progress, Progress.new(keys, listed))
     and identical(result.throttle, old throttle)

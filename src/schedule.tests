@@ -5,7 +5,14 @@ import ./ranges { Middle }
 fn keys(first: Int, last: Int) -> Range { Range { first, last } }
 
 fn new_schedule(workers: Count, replica_count: Size = 0) -> Schedule {
-  Schedule.new(keys(1, 100), Map(), workers, max_attempts: 3, Throttle.new(replica_count, 5s, 3s))
+  Schedule.new(
+    keys(1, 100),
+    Map(),
+    workers,
+    max_attempts: 3,
+    max_set_aside: 0,
+    Throttle.new(replica_count, 5s, 3s),
+  )
 }
 
 // Takes the next step, which has to be this one.
@@ -114,8 +121,14 @@ test "a refusal ends the run at once, but what's running still counts" {
 test "listed keys go first, and the stretches between them are measured one at a time" {
   now = Clock.monotonic()
   listed = Map<Int, Text>.of_pairs([(50, "no"), (3, "no")])
-  var schedule =
-    Schedule.new(keys(10, 100), listed, workers: 9, max_attempts: 3, Throttle.new(0, 5s, 3s))
+  var schedule = Schedule.new(
+    keys(10, 100),
+    listed,
+    workers: 9,
+    max_attempts: 3,
+    max_set_aside: 0,
+    Throttle.new(0, 5s, 3s),
+  )
   _ = schedule.start(:update, keys(3, 3), now)
   _ = schedule.start(:update, keys(50, 50), now)
   low = schedule.start(:measure, keys(10, 49), now)
