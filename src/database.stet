@@ -18,9 +18,12 @@ pub port Table {
   update(keys: Range) within forever -> updated(rows: Size) | failed(Problem)
 }
 
+// A replica that's `ahead` has replayed more than the primary has written, so it can't be following
+// it.
+pub type Lag = behind(Duration) | ahead | unknown
+
 pub port Replicas {
-  // `unchecked` has the lag, if it's known, of a replica whose cluster this user may not check.
-  // One that's `ahead` has replayed more than the primary has written, so it can't be following it.
-  lag(replica: Size) within forever
-    -> behind(Duration) | unchecked(Duration?) | ahead(is_checked: Bool) | other_cluster | unknown
+  // A replica that's `checked` is of the primary's cluster. It's `unchecked` if this user may not
+  // find out.
+  lag(replica: Size) within forever -> checked(Lag) | unchecked(Lag) | other_cluster | no_answer
 }

@@ -108,16 +108,17 @@ pub data FakeReplicas {}
 
 pub FakeReplicas is Replicas {
   fn lag(self, replica: Size) -> Replicas.lag {
-    if sim.should_fail("lag") { return :unknown }
+    if sim.should_fail("lag") { return :no_answer }
     match ReplicaHealth.of(replica) {
-      :behind(lag) => :behind(lag)
-      :unchecked(lag) => :unchecked(lag)
-      :ahead => :ahead(true)
+      :behind(lag) => :checked(:behind(lag))
+      :unchecked(some(lag)) => :unchecked(:behind(lag))
+      :unchecked(none) => :unchecked(:unknown)
+      :ahead => :checked(:ahead)
       :stranger => :other_cluster
-      :refuses => :unknown
+      :refuses => :no_answer
       :hangs => {
         _ = tasks.sleep(forever)
-        :unknown
+        :no_answer
       }
     }
   }

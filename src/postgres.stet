@@ -5,7 +5,7 @@ import system
 import tasks
 import server/db
 import ./attempts { Problem }
-import ./database { Replicas, Table }
+import ./database { Lag, Replicas, Table }
 import ./job { Job, TableId }
 import ./ranges { Middle, Range }
 
@@ -387,24 +387,29 @@ fn Standing.answer(self, primary_id: Int?, written: Int) -> Replicas.lag {
   // A replica is a stranger exactly when the ids differ, and it's only trusted if they're the same.
   claim (result is :other_cluster)
     == (primary_id is some(ours) and @cluster_id is some(theirs) and ours != theirs)
-  claim if result is :behind(lag) {
-    @lag == lag and primary_id is not none and @cluster_id == primary_id
-  }
-
-  claim if result is :unchecked(lag) { @lag == lag and (primary_id is none or @cluster_id is none) }
+  claim if result is :checked(_) { primary_id is not none and @cluster_id == primary_id }
+  claim if result is :unchecked(_) { primary_id is none or @cluster_id is none }
+  claim result is :checked(_) | :unchecked(_) | :other_cluster
 
   // One that has replayed more than was written is given no lag, and no other is said to be ahead.
-  claim if @replayed is some(position) and position > written {
-    result is :ahead(_) | :other_cluster
-  } else {
-    result is not :ahead(_)
+  claim if result is :checked(lag) | :unchecked(lag) {
+    if @replayed is some(position) and position > written {
+      lag is :ahead
+    } else if @lag is some(time) {
+      lag == :behind(time)
+    } else {
+      lag is :unknown
+    }
   }
 
-  is_checked = primary_id is not none and @cluster_id is not none
-  if is_checked and @cluster_id != primary_id { return :other_cluster }
-  if @is_beyond(written) { return :ahead(is_checked) }
-  if not is_checked { return :unchecked(@lag) }
-  :behind(@lag else return :unknown)
+  lag: Lag = match @lag {
+    _ if @is_beyond(written) => :ahead
+    some(time) => :behind(time)
+    none => :unknown
+  }
+
+  if primary_id is none or @cluster_id is none { return :unchecked(lag) }
+  if @cluster_id == primary_id { :checked(lag) } else { :other_cluster }
 }
 
 // A replica can't tell by itself whether it's up to date or cut off, so it's compared with the
@@ -430,7 +435,7 @@ fn read_standing(replica: db.Database, position: Position) -> Standing? {
 
 fn measure_lag(primary: db.Database, replica: db.Database) -> Replicas.lag {
   // No lag is reported without comparing the ids and the positions that the servers gave.
-  claim if succeeds and result is not :unknown { Standing.answer returned result }
+  claim if succeeds and result is not :no_answer { Standing.answer returned result }
   claim before Standing.answer(standing, primary_id, written) {
     last read_standing returned some(given)
       and given == standing
@@ -441,14 +446,14 @@ fn measure_lag(primary: db.Database, replica: db.Database) -> Replicas.lag {
 
   // A busy primary moves on while its replica is asked, so only a later reading can show that the
   // replica is ahead.
-  claim if succeeds and result is :ahead(_) {
+  claim if succeeds and result is :checked(:ahead) | :unchecked(:ahead) {
     last read_written returned written and Standing.answer(_, _, written) returned result
   }
 
   claim before read_written(_) { read_standing returned _ }
 
-  position = read_position(primary) else return :unknown
-  standing = read_standing(replica, position) else return :unknown
+  position = read_position(primary) else return :no_answer
+  standing = read_standing(replica, position) else return :no_answer
   written = if standing.is_beyond(position.written) {
     read_written(primary)
   } else {
@@ -465,8 +470,8 @@ pub PostgresReplicas is Replicas {
       identical(primary, @primary) and identical(asked, @replicas[replica])
     }
 
-    claim if result is not :unknown { measure_lag returned result }
+    claim if result is not :no_answer { measure_lag returned result }
 
-    measure_lag(@primary, @replicas[replica]) catch _ { :unknown }
+    measure_lag(@primary, @replicas[replica]) catch _ { :no_answer }
   }
 }

@@ -397,19 +397,19 @@ fn lag_of(
 }
 
 test "a replica that's behind lags by the age of its last commit" {
-  expect lag_of("true", "'0/1FF'", "'2027-01-01 11:59:53Z'") == :behind(7s)
-  expect lag_of("true", "'0/1FF'", "'2026-12-30 12:00Z'") == :behind(48h)
+  expect lag_of("true", "'0/1FF'", "'2027-01-01 11:59:53Z'") == :checked(:behind(7s))
+  expect lag_of("true", "'0/1FF'", "'2026-12-30 12:00Z'") == :checked(:behind(48h))
 }
 
 test "a replica of an idle primary has no lag, however old its last commit is" {
-  expect lag_of("true", "'0/200'", "'2026-01-01 12:00Z'") == :behind(0s)
-  expect lag_of("true", "'0/200'", "null") == :behind(0s)
+  expect lag_of("true", "'0/200'", "'2026-01-01 12:00Z'") == :checked(:behind(0s))
+  expect lag_of("true", "'0/200'", "null") == :checked(:behind(0s))
 }
 
 test "a server that isn't a standby, or has no believable age to give, has no known lag" {
-  expect lag_of("false", "'0/200'", "'2027-01-01 12:00Z'") == :unknown
-  expect lag_of("true", "'0/1FF'", "null") == :unknown
-  expect lag_of("true", "'0/1FF'", "'2027-01-01 12:05Z'") == :unknown
+  expect lag_of("false", "'0/200'", "'2027-01-01 12:00Z'") == :checked(:unknown)
+  expect lag_of("true", "'0/1FF'", "null") == :checked(:unknown)
+  expect lag_of("true", "'0/1FF'", "'2027-01-01 12:05Z'") == :checked(:unknown)
 }
 
 // Positions in the log, in order. As text or as signed numbers, they'd be in another.
@@ -429,9 +429,9 @@ test "a replica has no lag just if it's at a position that the primary passed as
     primary_position: "(case when {has_answered} then '{positions[last]}' else '{positions[first]}' end)",
   )
   if replayed > last {
-    expect answer is not :behind(_) | :unchecked(_)
+    expect answer == :checked(:ahead)
   } else {
-    expect answer == :behind(if replayed < first { 1h } else { 0s })
+    expect answer == :checked(:behind(if replayed < first { 1h } else { 0s }))
   }
 }
 

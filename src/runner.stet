@@ -152,7 +152,7 @@ fn read_clock() -> MonotonicTime uses Clock {
 
 fn ask_lag(replica: Size, timeout: Duration) -> Replicas.lag {
   // Whatever goes wrong, no answer is made up for a replica that didn't give one.
-  claim if result is not :unknown {
+  claim if result is not :no_answer {
     last Replicas.lag(replica) returned answer and answer == result
   }
 
@@ -165,7 +165,7 @@ fn ask_lag(replica: Size, timeout: Duration) -> Replicas.lag {
   claim before Replicas.lag(_) { read_clock.calls.size == 1 }
   claim before read_clock() { not read_clock called or Replicas.lag returned _ }
   claim every Replicas.lag(_) returned answer {
-    if answer is not :unknown {
+    if answer is not :no_answer {
       read_clock.calls.size == 2
         and read_clock.calls[0].result is some(asked_at)
         and read_clock.calls[1].result is some(read_at)
@@ -178,24 +178,22 @@ fn ask_lag(replica: Size, timeout: Duration) -> Replicas.lag {
 
   // The deadline alone isn't enough. If the program was suspended while the answer was on its way,
   // the answer is waiting to be read, however old it has become.
-  if read_clock() - asked_at > timeout { return :unknown }
+  if read_clock() - asked_at > timeout { return :no_answer }
   answer
 }
 
 // Returns none if the replica has to count as lagging, whatever the limit is.
 fn lag_in(answer: Replicas.lag) -> Duration? {
-  claim if answer is :behind(lag) {
-    result == lag
-  } else if answer is :unchecked(lag) {
+  claim if answer is :checked(:behind(lag)) | :unchecked(:behind(lag)) {
     result == lag
   } else {
     result is none
   }
 
   match answer {
-    :behind(lag) => lag
-    :unchecked(lag) => lag
-    :ahead(_) | :other_cluster | :unknown | :timed_out | :canceled | :malformed => none
+    :checked(:behind(lag)) | :unchecked(:behind(lag)) => lag
+    :checked(:ahead | :unknown) | :unchecked(:ahead | :unknown) | :other_cluster => none
+    :no_answer | :timed_out | :canceled | :malformed => none
   }
 }
 
@@ -213,7 +211,10 @@ fn watch_replica(replica: Size, settings: Settings) {
 
   // A replica that's ahead, or of another cluster, is recorded as silent, which stops all new work.
   claim before Board.record_lag(_, lag, _) {
-    if last Replicas.lag returned answer and answer is :ahead(_) | :other_cluster { lag is none }
+    if last Replicas.lag returned answer
+        and answer is :checked(:ahead) | :unchecked(:ahead) | :other_cluster {
+      lag is none
+    }
   }
 
   // It asks its own replica, and speaks for no other.
@@ -242,7 +243,7 @@ fn watch_replica(replica: Size, settings: Settings) {
     board_changed.wake_all()
     if tasks.is_canceled() { return }  // A question that the run's end cut short isn't news.
 
-    if answer is :unchecked(_) | :ahead(false) and not has_warned {
+    if answer is :unchecked(_) and not has_warned {
       Log.line(
         "warning: replica {name} couldn't be checked, as this user may not read its cluster id or the primary's"
       )
@@ -250,7 +251,7 @@ fn watch_replica(replica: Size, settings: Settings) {
     }
 
     is_stranger = answer is :other_cluster
-    is_ahead = answer is :ahead(_)
+    is_ahead = answer is :checked(:ahead) | :unchecked(:ahead)
     if is_lagging != was_lagging or is_stranger != was_stranger or is_ahead != was_ahead {
       Log.line(match lag {
         none if is_stranger => "pausing: replica {name} belongs to another cluster"

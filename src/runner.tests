@@ -316,7 +316,7 @@ data LateReplicas { delay: Duration }
 LateReplicas is Replicas {
   fn lag(self, _replica: Size) -> Replicas.lag {
     tasks.uncanceled(forever, () => sim.sleep(@delay))
-    :behind(0s)
+    :checked(:behind(0s))
   }
 }
 
