@@ -2,7 +2,7 @@
 import sim
 import tasks
 import ./checkpoints { Checkpoints }
-import ./database { Replicas, Table }
+import ./database { Lag, Replicas, Table }
 import ./progress { Place }
 import ./ranges { Middle, Range }
 
@@ -92,7 +92,7 @@ pub FakeTable is Table {
   }
 }
 
-pub type Health = behind(Duration) | unchecked(Duration?) | ahead | stranger | refuses | hangs
+pub type Health = behind(Duration) | ahead | unknown | unchecked(Lag) | stranger | refuses | hangs
 
 pub port ReplicaHealth {
   of(replica: Size) -> Health
@@ -111,9 +111,9 @@ pub FakeReplicas is Replicas {
     if sim.should_fail("lag") { return :no_answer }
     match ReplicaHealth.of(replica) {
       :behind(lag) => :checked(:behind(lag))
-      :unchecked(some(lag)) => :unchecked(:behind(lag))
-      :unchecked(none) => :unchecked(:unknown)
       :ahead => :checked(:ahead)
+      :unknown => :checked(:unknown)
+      :unchecked(lag) => :unchecked(lag)
       :stranger => :other_cluster
       :refuses => :no_answer
       :hangs => {

@@ -7,6 +7,7 @@ import ./checkpoints { CantSave, Checkpoints }
 import ./database { Replicas, Table }
 import ./progress { Place, Progress }
 import ./ranges { Range }
+import ./replica_log { ReplicaLog }
 import ./schedule { Count, Schedule, Status, Step }
 import ./throttle { Throttle }
 
@@ -234,37 +235,13 @@ fn watch_replica(replica: Size, settings: Settings) {
     after record_lag(_, _) returned _ { ask_lag called }
   }
 
-  name = settings.replicas[replica]
-  var was_lagging = false, was_stranger = false, was_ahead = false, has_warned = false
+  var log = ReplicaLog.new(settings.replicas[replica])
   loop {
     answer = ask_lag(replica, settings.lag_timeout)
-    lag = lag_in(answer)
-    is_lagging = record_lag(replica, lag)
+    is_lagging = record_lag(replica, lag_in(answer))
     board_changed.wake_all()
     if tasks.is_canceled() { return }  // A question that the run's end cut short isn't news.
-
-    if answer is :unchecked(_) and not has_warned {
-      Log.line(
-        "warning: replica {name} couldn't be checked, as this user may not read its cluster id or the primary's"
-      )
-      has_warned = true
-    }
-
-    is_stranger = answer is :other_cluster
-    is_ahead = answer is :checked(:ahead) | :unchecked(:ahead)
-    if is_lagging != was_lagging or is_stranger != was_stranger or is_ahead != was_ahead {
-      Log.line(match lag {
-        none if is_stranger => "pausing: replica {name} belongs to another cluster"
-        none if is_ahead => "pausing: replica {name} is ahead of the primary"
-        none => "pausing: the lag of replica {name} is unknown"
-        some(behind) if is_lagging => "pausing: replica {name} is {behind} behind"
-        some(_) => "replica {name} has caught up"
-      })
-    }
-
-    was_lagging = is_lagging
-    was_stranger = is_stranger
-    was_ahead = is_ahead
+    log.note(answer, is_lagging)
     if not rest(settings.lag_interval) { return }
   }
 }

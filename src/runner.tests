@@ -170,8 +170,17 @@ test "a run needs no replicas" {
 
 test "nothing starts until every replica reports a small lag" {
   replica = each(0, 1)
-  ReplicaHealth.states[replica] =
-    each(Health.behind(6s), :unchecked(6s), :unchecked(none), :ahead, :stranger, :refuses, :hangs)
+  ReplicaHealth.states[replica] = each(
+    Health.behind(6s),
+    :unchecked(:behind(6s)),
+    :unchecked(:unknown),
+    :unchecked(:ahead),
+    :ahead,
+    :unknown,
+    :stranger,
+    :refuses,
+    :hangs,
+  )
   (status, _) = tasks.all(
     () => run_afresh(all_keys, usual),
     () => {
@@ -243,7 +252,13 @@ test "each replica that can't be checked gets one warning, however its answers c
   ReplicaHealth.states = [:behind(1h), :behind(0s)]
   _ = tasks.cancel_when(
     () => run_afresh(all_keys, usual),
-    () => for health in [Health.unchecked(1h), :refuses, :stranger, :behind(1h), :unchecked(none)] {
+    () => for health in [
+      Health.unchecked(:behind(1h)),
+      :refuses,
+      :stranger,
+      :behind(1h),
+      :unchecked(:unknown),
+    ] {
       ReplicaHealth.states = [health, health]
       sim.sleep(3s)
     },
@@ -269,10 +284,10 @@ test "the log says when a pause begins, ends or has a new cause, and doesn't rep
     :refuses,
     :behind(6s),
     :behind(5s),
-    :unchecked(1s),
-    :unchecked(none),
-    :unchecked(0s),
-    :unchecked(1m),
+    :unchecked(:behind(1s)),
+    :unchecked(:unknown),
+    :unchecked(:behind(0s)),
+    :unchecked(:behind(1m)),
   ]
   Rows.locked.add(1)  // This keeps the run going.
   _ = tasks.cancel_when(
