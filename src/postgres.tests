@@ -1,6 +1,7 @@
 // These tests run on a real Postgres.
 import fake_net
 import server/test_db
+import ./ranges { range }
 
 const schema: Sql = """
   create schema shop;
@@ -20,8 +21,6 @@ const orders = Job {
   condition: none,
 }
 
-fn keys(first: Int, last: Int) -> Range { Range { first, last } }
-
 fn on_table<R: Copy + Owned>(job: Job, f: fn(PostgresTable) -> R) -> R {
   test_db.connect(db.all_read_committed(), database => f(PostgresTable.new(database, job)))
 }
@@ -38,7 +37,7 @@ fn cents() -> List<Int?> {
 
 test "the bounds are the lowest and the highest key" {
   expect on_table(orders, table => table.key_bounds())
-    == :found(keys(Int.min_value(), Int.max_value()))
+    == :found(range(Int.min_value(), Int.max_value()))
   execute("delete from shop.\"Orders\"")
   expect on_table(orders, table => table.key_bounds()) == :found(none)
 }
@@ -55,19 +54,20 @@ test "a table whose rows could be missed is refused" {
 }
 
 test "a batch ends at its last row, or at the end of the keys" {
-  expect on_table(orders, table => table.batch_end(keys(2, 99), 1)) == :found(2)
-  expect on_table(orders, table => table.batch_end(keys(2, 99), 3)) == :found(50)
-  expect on_table(orders, table => table.batch_end(keys(2, 99), 4)) == :found(99)
+  expect on_table(orders, table => table.batch_end(range(2, 99), 1)) == :found(2)
+  expect on_table(orders, table => table.batch_end(range(2, 99), 3)) == :found(50)
+  expect on_table(orders, table => table.batch_end(range(2, 99), 4)) == :found(99)
 }
 
 test "the middle row is found among the range's own rows, whether or not they match the condition" {
   on_table(Job { ..orders, condition: "price = 2" }, table => {
-    expect table.middle_row(keys(Int.min_value(), Int.max_value()))
+    expect table.middle_row(range(Int.min_value(), Int.max_value()))
       == :found(Middle { key: 3, rows_below: 2, rows_above: 2 })
-    expect table.middle_row(keys(2, Int.max_value()))
+    expect table.middle_row(range(2, Int.max_value()))
       == :found(Middle { key: 3, rows_below: 1, rows_above: 2 })
-    expect table.middle_row(keys(4, 99)) == :found(Middle { key: 50, rows_below: 0, rows_above: 0 })
-    expect table.middle_row(keys(4, 49)) == :found(none)
+    expect table.middle_row(range(4, 99))
+      == :found(Middle { key: 50, rows_below: 0, rows_above: 0 })
+    expect table.middle_row(range(4, 49)) == :found(none)
   })
 }
 
@@ -76,12 +76,12 @@ test "rows that share the middle key are on neither side of it, whatever the tab
   execute("insert into middle (other) values (9), (5), (1), (5), (5), (9), (5)")
   expect on_table(
     Job { ..orders, table: "middle", key: "other" },
-    table => table.middle_row(keys(0, 1 << 40)),
+    table => table.middle_row(range(0, 1 << 40)),
   ) == :found(Middle { key: 5, rows_below: 1, rows_above: 2 })
 }
 
 test "an update includes both ends of its range, and nothing else" {
-  expect on_table(orders, table => table.update(keys(2, 50))) == :updated(3)
+  expect on_table(orders, table => table.update(range(2, 50))) == :updated(3)
   expect cents() == [none, 200, 300, 400, none]
 }
 
@@ -93,7 +93,7 @@ test "an update is only confirmed once it would survive a crash of the database"
   on_table(
     job,
     table => for key in [2, 3, 50] {
-      expect table.update(keys(key, key)) == :updated(1)
+      expect table.update(range(key, key)) == :updated(1)
       expect table.read_one<Int>(
         "select count(*) from shop.\"Orders\" where written_at >= pg_current_wal_flush_lsn()"
       ) == 0
@@ -115,7 +115,7 @@ test "every partition's rows are found and updated" {
     condition: each<Text?>(none, "shop.parts.cents is null"),
   }
 
-  all_keys = keys(-32768, 32767)
+  all_keys = range(-32768, 32767)
   expect on_table(job, table => table.key_bounds()) == :found(all_keys)
   expect on_table(job, table => table.batch_end(all_keys, 2)) == :found(1)
   expect on_table(job, table => table.update(all_keys)) == :updated(3)
@@ -123,7 +123,7 @@ test "every partition's rows are found and updated" {
 
 test "the bounds include rows that don't match the condition yet" {
   expect on_table(Job { ..orders, condition: "price = 2" }, table => table.key_bounds())
-    == :found(keys(Int.min_value(), Int.max_value()))
+    == :found(range(Int.min_value(), Int.max_value()))
 }
 
 test "a comment or an `or` in the operator's SQL doesn't widen an update" {
@@ -133,7 +133,7 @@ test "a comment or an `or` in the operator's SQL doesn't widen an update" {
     condition: "price = 2 or price > 3 -- why",
   }
 
-  expect on_table(job, table => table.update(keys(2, 50))) == :updated(2)
+  expect on_table(job, table => table.update(range(2, 50))) == :updated(2)
   expect cents() == [none, 7, none, 7, none]
 }
 
@@ -149,7 +149,7 @@ test "a condition updates just the rows of the range that it selects by itself, 
     for mark, right in brackets {
       condition = "price = 2 {left} or {right} price > 3"
       job = Job { ..orders, assignments: "cents = {mark}", condition }
-      outcome = PostgresTable.new(database, job).update(keys(2, 50))
+      outcome = PostgresTable.new(database, job).update(range(2, 50))
       updated =
         db.all<Int>(db.unchecked("select id from shop.\"Orders\" where cents = {mark} order by id"))
       selected = db.all<Int>(
@@ -171,14 +171,14 @@ test "a condition can't escape its range by closing what --set has left open" {
     ("cents = length($$", "true -- $$) where (true"),
     ("cents = 1 /*", "true -- */ where case when true"),
   )
-  expect on_table(Job { ..orders, assignments, condition }, table => table.update(keys(2, 3)))
+  expect on_table(Job { ..orders, assignments, condition }, table => table.update(range(2, 3)))
     == :failed(:rejected("syntax error (SQLSTATE 42601)"))
   expect cents() == [none, none, none, none, none]
 }
 
 test "--set may have an escape in a string" {
   job = Job { ..orders, assignments: `cents = ascii(E'\n')` }
-  expect on_table(job, table => table.update(keys(2, 2))) == :updated(1)
+  expect on_table(job, table => table.update(range(2, 2))) == :updated(1)
   expect cents() == [none, 10, none, none, none]
 }
 
@@ -199,7 +199,7 @@ test "--set and --where reach the server as they were written" {
   execute("update shop.\"Orders\" set wanted = {text} where id in (3, 50)")
   job = Job { ..orders, assignments: "written = {literal}", condition: "wanted = {literal}" }
   on_table(job, table => {
-    expect table.update(keys(2, 3)) == :updated(1)
+    expect table.update(range(2, 3)) == :updated(1)
     expect table.read_one<Int>("select id from shop.\"Orders\" where written = {text}") == 3
   })
 }
@@ -209,14 +209,14 @@ test "a second statement in the operator's SQL is refused, and changes nothing" 
     Job { ..orders, assignments: "cents = 1; update shop.\"Orders\" set cents = 2" },
     Job { ..orders, condition: "true); update shop.\"Orders\" set cents = (2" },
   )
-  expect on_table(job, table => table.update(keys(2, 3)))
+  expect on_table(job, table => table.update(range(2, 3)))
     == :failed(:rejected("syntax error (SQLSTATE 42601)"))
   expect cents() == [none, none, none, none, none]
 }
 
 test "an update reaches the lowest and the highest key that a table can have" {
   for key in [Int.min_value(), Int.max_value()] {
-    expect on_table(orders, table => table.update(keys(key, key))) == :updated(1)
+    expect on_table(orders, table => table.update(range(key, key))) == :updated(1)
   }
 
   expect cents() == [100, none, none, none, 500]
@@ -225,14 +225,14 @@ test "an update reaches the lowest and the highest key that a table can have" {
 test "an evening in New York is dated that day, in a database that keeps New York's time" {
   execute("alter role current_user set timezone = 'America/New_York'")
   job = Job { ..orders, assignments: "cents = extract(day from timestamptz '2027-01-01 22:00-05')" }
-  expect on_table(job, table => table.update(keys(2, 2))) == :updated(1)
+  expect on_table(job, table => table.update(range(2, 2))) == :updated(1)
   expect cents() == [none, 1, none, none, none]
 }
 
 test "a bad row is a refusal, and leaves its whole range as it was" {
   expect on_table(
     Job { ..orders, assignments: "cents = 100 / (4 - price)" },
-    table => table.update(keys(2, 50)),
+    table => table.update(range(2, 50)),
   ) == :failed(:bad_data("division by zero (SQLSTATE 22012)"))
   expect cents() == [none, none, none, none, none]
 }
@@ -248,7 +248,7 @@ fn problem_after_raising(sqlstate: Str) -> Problem {
     "create or replace function fail_with(code text) returns int language plpgsql as 'begin raise using errcode = code; end'"
   )
   job = Job { ..orders, assignments: "cents = fail_with('{sqlstate}')" }
-  :failed(problem) = on_table(job, table => table.update(keys(2, 2))) else panic("it should fail")
+  :failed(problem) = on_table(job, table => table.update(range(2, 2))) else panic("it should fail")
   problem
 }
 
@@ -270,7 +270,7 @@ test "five classes of refusal are for the rows' data, and the others aren't" {
 
 test "a constraint that's only checked at the commit is a refusal for the data too" {
   execute("alter table shop.\"Orders\" add constraint once unique (cents) initially deferred")
-  expect on_table(Job { ..orders, assignments: "cents = 1" }, table => table.update(keys(2, 3)))
+  expect on_table(Job { ..orders, assignments: "cents = 1" }, table => table.update(range(2, 3)))
     == :failed(:bad_data("it already exists (violates once) (SQLSTATE 23505)"))
 }
 
@@ -287,7 +287,7 @@ fn set_trigger(name: Str, table: Str, timing: Str, body: Str) {
 
 fn update_with_trigger(timing: Str, body: Str) -> Table.update {
   set_trigger("on_order", `shop."Orders"`, timing, body)
-  on_table(orders, table => table.update(keys(2, 3)))
+  on_table(orders, table => table.update(range(2, 3)))
 }
 
 const sqlstates = """
@@ -362,9 +362,9 @@ test "whatever a standby has to say of the table, each call that reaches it is a
     expect free_connections(table.database, 10s) fails Problem.unavailable(_)
     expect table.identify(10s) fails Problem.unavailable(_)
     expect table.key_bounds() is :failed(:unavailable(_))
-    expect table.batch_end(keys(2, 99), 2) is :failed(:unavailable(_))
-    expect table.middle_row(keys(2, 99)) is :failed(:unavailable(_))
-    expect table.update(keys(2, 99)) is :failed(:unavailable(_))
+    expect table.batch_end(range(2, 99), 2) is :failed(:unavailable(_))
+    expect table.middle_row(range(2, 99)) is :failed(:unavailable(_))
+    expect table.update(range(2, 99)) is :failed(:unavailable(_))
   })
 }
 

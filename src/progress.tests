@@ -1,4 +1,4 @@
-fn range(first: Int, last: Int) -> Range { Range { first, last } }
+import ./ranges { range }
 
 test "the checkpoint waits for the earliest range, and then jumps over the later ones" {
   var progress = Progress.new(range(1, 40), Map())

@@ -1,4 +1,4 @@
-fn range(first: Int, last: Int) -> Range { Range { first, last } }
+pub fn range(first: Int, last: Int) -> Range { Range { first, last } }
 
 fn middle(rows_below: Size, key: Int, rows_above: Size) -> Middle {
   Middle { key, rows_below, rows_above }
