@@ -124,6 +124,9 @@ pub FakeReplicas is Replicas {
   }
 }
 
+// The SQL that lets a real Postgres play a standby.
+pub const standby: Str = embed "../test/standby.sql"
+
 // Places that have no keys set aside.
 pub fn at_key(key: Int) -> Place { Place { reached: :key(key) } }
 pub const complete = Place { reached: :end }

@@ -6,6 +6,7 @@ import server/scenarios {
   set_peer, start_command, wait, wait_for, write_file,
 }
 import server/test_db
+import ./fakes { standby }
 
 const schema: Sql = """
   create table orders (id int primary key, price int not null, cents int);
@@ -231,19 +232,6 @@ test "a database that's down at the start ends the run with 1" with scenarios {
   })
 }
 
-// In the replica's sessions, these functions hide Postgres's own and play a standby. Like a real
-// one, it can't write, or say how far the primary has got.
-const standby: Sql = """
-  create schema standby;
-  create function standby.pg_is_in_recovery() returns bool return true;
-  create function standby.pg_current_wal_flush_lsn() returns pg_lsn language plpgsql
-    as 'begin raise object_not_in_prerequisite_state; end';
-  create function standby.pg_current_xact_id() returns xid8 language plpgsql
-    as 'begin raise read_only_sql_transaction; end';
-  create function standby.pg_last_wal_replay_lsn() returns pg_lsn
-    return pg_catalog.pg_current_wal_flush_lsn()
-  """
-
 const standby_url = "{test_db.replica_url}%20-c%20search_path%3Dstandby,pg_catalog,public"
 const both_servers = "postgres://app@127.0.0.1:5432,127.0.0.1:5433/app?sslmode=disable"
 
@@ -255,7 +243,7 @@ fn with_standby(settings: [Str] = [], scene: fn()) {
     [],
     autostart: false,
     settings: served + settings,
-    existing: [schema, standby],
+    existing: [schema, sql.any_sql(standby)],
     scene,
   )
 }

@@ -1,6 +1,7 @@
 // These tests run on a real Postgres.
 import fake_net
 import server/test_db
+import ./fakes { standby }
 import ./ranges { range }
 
 const schema: Sql = """
@@ -11,7 +12,7 @@ const schema: Sql = """
 
 with fake_net.Network = test_db.network(),
   Net = fake_net.FakeNet {},
-  test_db.TestDb = test_db.new([], existing: [schema])
+  test_db.TestDb = test_db.new([], existing: [schema, sql.any_sql(standby)])
 
 const orders = Job {
   database: "",
@@ -335,14 +336,6 @@ test "a commit whose answer is lost is an outage, even after a check has been re
   ) == :failed(:unavailable("it may or may not have been done"))
 }
 
-// These hide Postgres's own functions, and play a standby.
-const standby: List<Text> = [
-  "create function public.pg_is_in_recovery() returns bool return true",
-  "create function public.pg_current_xact_id() returns xid8 language plpgsql as 'begin raise read_only_sql_transaction; end'",
-  "alter role current_user set search_path = public, pg_catalog",
-  "alter role current_user set default_transaction_read_only = on",
-]
-
 // How a standby's copy of the table may differ from the primary's.
 table Difference | statement: Str {
   nothing        | "select"
@@ -357,7 +350,8 @@ table Difference | statement: Str {
 
 test "whatever a standby has to say of the table, each call that reaches it is an outage" {
   execute(sql.any_sql(each(Difference.all).statement))
-  for statement in standby { execute(sql.any_sql(statement)) }
+  execute("alter role current_user set search_path = standby, pg_catalog")
+  execute("alter role current_user set default_transaction_read_only = on")
   on_table(orders, table => {
     expect free_connections(table.database, 10s) fails Problem.unavailable(_)
     expect table.identify(10s) fails Problem.unavailable(_)

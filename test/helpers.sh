@@ -36,6 +36,13 @@ release_lock() {
   rm session locked
 }
 
+# Has the same server play a replica, in the sessions that connect by $standby_url.
+new_standby() {
+  sql "$(cat "$(dirname "$0")/standby.sql")"
+  standby_url="$DATABASE_URL&options=-c%20search_path%3Dstandby,pg_catalog"
+}
+set_standby() { sql "create or replace function standby.$1"; }
+
 start() {
   : > err  # Otherwise the last run's messages could be taken for this one's.
   "$PROGRAM" orders --set 'cents = price * 100' --state state --batch "$batch" "$@" > out 2> err 3>&- &

@@ -4,18 +4,17 @@
 set -eu
 . "$(dirname "$0")/helpers.sh"
 
-# The same server plays the replica, in sessions where these functions hide Postgres's own.
 sql "
   create table orders (id bigint primary key, price int not null, cents int);
-  insert into orders (id, price) select n, n from generate_series(1, 5000) n;
-  create schema standby;
-  create table standby.delay as select interval '1 minute' as lag;
-  create function standby.pg_is_in_recovery() returns bool return true;
-  create function standby.pg_last_wal_replay_lsn() returns pg_lsn return '0/0'::pg_lsn;
-  create function standby.pg_last_xact_replay_timestamp() returns timestamptz
-    return (select now() - lag from standby.delay)"
-one_replica="$DATABASE_URL&options=-c%20search_path%3Dstandby,pg_catalog"
-and_a_dead_one=$(echo "$one_replica" | sed "s|@\([^/]*\)|@\1,127.0.0.1:$PORT|")
+  insert into orders (id, price) select n, n from generate_series(1, 5000) n"
+
+# The replica has replayed nothing, and its last commit is as old as this table says.
+new_standby
+sql "create table standby.delay as select interval '1 minute' as lag"
+set_standby "pg_last_wal_replay_lsn() returns pg_lsn return '0/0'::pg_lsn"
+set_standby "pg_last_xact_replay_timestamp() returns timestamptz
+  return (select now() - lag from standby.delay)"
+and_a_dead_one=$(echo "$standby_url" | sed "s|@\([^/]*\)|@\1,127.0.0.1:$PORT|")
 
 hold_lock "select id from orders where id = 1000 for update"
 
@@ -30,7 +29,7 @@ expect "replicas that paused it" "$(grep -c pausing err)" 1
 expect "rows left" "$(rows_left)" 5000
 
 echo "nothing is updated while the replica lags"
-export REPLICAS_URL="$one_replica"
+export REPLICAS_URL="$standby_url"
 start --timeout 500ms --attempts 100 --max-lag 30s
 await grep -q "pausing: replica .* behind" err
 sleep 1

@@ -5,15 +5,15 @@
 set -eu
 . "$(dirname "$0")/helpers.sh"
 
-# The same server plays the replica, which is up to date but can't answer while lock 1 is held.
 sql "
   create table orders (id bigint primary key, price int not null, cents int);
-  insert into orders (id, price) select n, n from generate_series(1, 100) n;
-  create schema standby;
-  create function standby.pg_is_in_recovery() returns bool return true;
-  create function standby.pg_last_wal_replay_lsn() returns pg_lsn
-    return (select pg_current_wal_flush_lsn() from pg_advisory_xact_lock_shared(1))"
-export REPLICAS_URL="$DATABASE_URL&options=-c%20search_path%3Dstandby,pg_catalog"
+  insert into orders (id, price) select n, n from generate_series(1, 100) n"
+
+# The replica is up to date, but can't answer while lock 1 is held.
+new_standby
+set_standby "pg_last_wal_replay_lsn() returns pg_lsn
+  return (select pg_catalog.pg_current_wal_flush_lsn() from pg_advisory_xact_lock_shared(1))"
+export REPLICAS_URL="$standby_url"
 
 hold_lock "select pg_advisory_xact_lock(1)"
 start --lag-timeout 5s
@@ -22,7 +22,7 @@ kill -STOP "$pid"
 release_lock
 await has_waiting_statements 0
 
-sql "create or replace function standby.pg_last_wal_replay_lsn() returns pg_lsn return '0/0'::pg_lsn"
+set_standby "pg_last_wal_replay_lsn() returns pg_lsn return '0/0'::pg_lsn"
 sleep 6
 kill -CONT "$pid"
 await grep -qs -e pausing -e complete err out
