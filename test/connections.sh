@@ -31,9 +31,7 @@ start_with() {
   start --no-replicas --timeout 2m --workers "$1"
 }
 
-sql "
-  create table orders (id bigint primary key, price int not null, cents int);
-  insert into orders (id, price) select n, n from generate_series(1, 5000) n"
+new_orders 5000
 
 echo "29 workers are more than half of 57 free connections"
 start_with 29

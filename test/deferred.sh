@@ -2,7 +2,7 @@
 # Runs the built program past rows that only fail a deferred check. DATABASE_URL names an empty
 # database.
 set -eu
-. "$(dirname "$0")/casts.sh"
+. "$(dirname "$0")/cast_helpers.sh"
 
 one_set_aside="incomplete: 9,999 rows updated, 1 key set aside"
 expect_end() { tail -n 1 err | grep -qF "$1" || fail "it didn't end with: $1"; }

@@ -12,6 +12,13 @@ waiting_statements() {
 }
 has_waiting_statements() { [ "$(waiting_statements)" = "$1" ]; }
 
+# Takes the number of rows, and then any SQL for the nth row's key and price, which are otherwise n.
+new_orders() {
+  sql "
+    create table orders (id bigint primary key, price int not null, cents int);
+    insert into orders (id, price) select ${2:-n}, ${3:-n} from generate_series(1, $1) n"
+}
+
 # Waits up to a minute for a command to succeed.
 await() {
   for _ in $(seq 600); do
@@ -45,7 +52,8 @@ set_standby() { sql "create or replace function standby.$1"; }
 
 start() {
   : > err  # Otherwise the last run's messages could be taken for this one's.
-  "$PROGRAM" orders --set 'cents = price * 100' --state state --batch "$batch" "$@" > out 2> err 3>&- &
+  "$PROGRAM" "$table" --set "$assignments" --state state ${batch:+--batch "$batch"} "$@" \
+    > out 2> err 3>&- &
   pid=$!
 }
 finish() {
@@ -55,7 +63,22 @@ finish() {
   expect "exit code" "$code" "$1"
 }
 
+# Runs the job with no replicas. Takes the exit code and the output that are expected, and then the
+# options.
+run() {
+  wanted_code=$1 wanted_output=$2
+  shift 2
+  start --no-replicas "$@"
+  finish "$wanted_code"
+  expect "output" "$(cat out)" "$wanted_output"
+}
+
+# The job that `start` and `run` work on, unless a script changes it. With no batch, the program's
+# default is used.
+table=orders
+assignments='cents = price * 100'
 batch=64
+
 pid=
 trap '[ -z "$pid" ] || kill -9 "$pid"' EXIT
 touch err

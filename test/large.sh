@@ -2,9 +2,12 @@
 # Backfills a large table whose keys are spread over nearly all of a bigint's range. DATABASE_URL
 # names an empty database.
 set -eu
+. "$(dirname "$0")/helpers.sh"
 
 rows=${ROWS:-500000}
-sql() { psql -XqAt -v ON_ERROR_STOP=1 "$DATABASE_URL" -c "$1"; }
+table=events
+assignments='visits = visits + 1'
+batch=
 
 sql "
   create table events (id bigint primary key, visits int not null default 0);
@@ -13,6 +16,7 @@ sql "
   analyze events"
 
 # Counting shows that in a run with no trouble, no row is missed and none is updated twice.
-output=$("$PROGRAM" events --set 'visits = visits + 1' --state state --workers 8 --timeout 1m --no-replicas)
-[ "$(echo "$output" | tr -d ,)" = "complete: $rows rows updated" ] || { echo "it printed: $output"; exit 1; }
-[ "$(sql "select count(*) from events where visits <> 1")" = 0 ] || { echo "wrong rows"; exit 1; }
+start --no-replicas --workers 8 --timeout 1m
+finish 0
+expect "output" "$(tr -d , < out)" "complete: $rows rows updated"
+expect "wrong rows" "$(sql "select count(*) from events where visits <> 1")" 0

@@ -4,9 +4,7 @@
 set -eu
 . "$(dirname "$0")/helpers.sh"
 
-sql "
-  create table orders (id bigint primary key, price int not null, cents int);
-  insert into orders (id, price) select n, n from generate_series(1, 5000) n"
+new_orders 5000
 
 # The replica has replayed nothing, and its last commit is as old as this table says.
 new_standby

@@ -2,7 +2,7 @@
 # Moves the built program's job back, as after a failover that lost its last commits. DATABASE_URL
 # names an empty database.
 set -eu
-. "$(dirname "$0")/casts.sh"
+. "$(dirname "$0")/cast_helpers.sh"
 
 # Takes the key, and then the exit code and the lines that are expected.
 resume_at() {

@@ -2,7 +2,7 @@
 # Runs the built program past bad rows and a locked one, and comes back for them. DATABASE_URL names
 # an empty database.
 set -eu
-. "$(dirname "$0")/casts.sh"
+. "$(dirname "$0")/cast_helpers.sh"
 
 with_five_bad_rows() {
   new_table 100000 1

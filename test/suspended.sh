@@ -5,9 +5,7 @@
 set -eu
 . "$(dirname "$0")/helpers.sh"
 
-sql "
-  create table orders (id bigint primary key, price int not null, cents int);
-  insert into orders (id, price) select n, n from generate_series(1, 100) n"
+new_orders 100
 
 # The replica is up to date, but can't answer while lock 1 is held.
 new_standby

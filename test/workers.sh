@@ -4,9 +4,7 @@
 set -eu
 . "$(dirname "$0")/helpers.sh"
 
-sql "
-  create table orders (id bigint primary key, price int not null, cents int);
-  insert into orders (id, price) select n, n from generate_series(1, 5000) n"
+new_orders 5000
 hold_lock "lock table orders in share mode"  # Reads go on, but updates wait.
 
 # An update that had to queue for a connection could begin during a later pause or stop.

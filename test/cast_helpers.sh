@@ -1,18 +1,11 @@
-# A job that casts text to integers, for the scripts that list keys or move a job back.
+# Helpers for the scripts that list keys or move a job back. Their job casts text to integers.
 . "$(dirname "$0")/helpers.sh"
 
+table=t
 assignments='c = s::int, n = n + 1'
+batch=
 invalid='a value is invalid (SQLSTATE 22P02)'
 
-# Takes the exit code and the output that are expected, and then the options.
-run() {
-  wanted_code=$1 wanted_output=$2
-  shift 2
-  "$PROGRAM" t --set "$assignments" --state state --no-replicas "$@" > out 2> err 3>&- &
-  pid=$!
-  finish "$wanted_code"
-  expect "output" "$(cat out)" "$wanted_output"
-}
 status() { env -u DATABASE_URL "$PROGRAM" --status state; }
 expect_status() { expect "status" "$(status)" "$(printf '%s\n' "$@")"; }
 
