@@ -83,17 +83,19 @@ fn Survey.objection(self) -> Text? {
   }
 }
 
-fn read_one<R: sql.Row + Owned>(server: db.Database, query: Sql) -> R? {
+// The answer may be a standby's, whichever server the address was meant for.
+fn read_on_any_server<R: sql.Row + Owned>(server: db.Database, query: Sql) -> R? {
   with db.Db = server { db.one<R>(db.unchecked(query)) }
 }
 
-pub fn is_standby(server: db.Database, timeout: Duration) -> Bool {
-  answer = tasks.limit_waits(
-    timeout,
-    () => read_one<Bool>(server, "select pg_is_in_recovery()") catch e { fail problem_of(e) },
-  )
+// Asks a question that has to be answered before a run can begin. Its query always has a row.
+fn ask<R: Owned>(timeout: Duration, read_row: fn() -> R? fails error.Error) -> R {
+  row = tasks.limit_waits(timeout, () => read_row() catch e { fail problem_of(e) })
+  row else panic("a select with no from, or a count, has a row")
+}
 
-  answer else panic("a select with no from has a row")
+pub fn is_standby(server: db.Database, timeout: Duration) -> Bool {
+  ask(timeout, () => read_on_any_server<Bool>(server, "select pg_is_in_recovery()"))
 }
 
 // Any new connection may lead to a standby, which refuses this as it would a write. The library
@@ -105,7 +107,7 @@ fn require_primary(edit tx: db.Tx) {
 // A row from the primary takes one round trip. No row, or a refusal, may have come from a standby,
 // so the question is then asked again in a transaction.
 fn read_on_primary<R: sql.Row + Owned>(server: db.Database, query: Sql) -> R? {
-  row = read_one<R>(
+  row = read_on_any_server<R>(
     server,
     "select * from ({query}) answer where (select not pg_is_in_recovery())",
   ) catch e {
@@ -122,50 +124,36 @@ fn read_on_primary<R: sql.Row + Owned>(server: db.Database, query: Sql) -> R? {
   }
 }
 
-fn PostgresTable.read_one<R: sql.Row + Owned>(self, query: Sql) -> R? {
-  read_on_primary<R>(@database, query)
-}
-
 pub fn PostgresTable.identify(self, timeout: Duration) -> TableId {
-  id = tasks.limit_waits(
+  ask(
     timeout,
-    () => @read_one<TableId>(
-      "select current_database() as database, {@quoted_table}::text::regclass::oid::bigint as oid"
-    ) catch e {
-      fail problem_of(e)
-    },
+    () => read_on_primary<TableId>(
+      @database,
+      "select current_database() as database, {@quoted_table}::text::regclass::oid::bigint as oid",
+    ),
   )
-
-  id else panic("a select with no from has a row")
 }
 
 // Whether the table has no index that can list its keys in order, as finding a batch's end needs.
 // It's false of a view, and of a key that's missing or isn't an integer, which will be refused.
 pub fn PostgresTable.lacks_suitable_index(self, timeout: Duration) -> Bool {
   // An indoption of 0 is `asc nulls last`, and 3 is `desc nulls first`.
-  answer = tasks.limit_waits(
-    timeout,
-    () => @read_one<Bool>("""
-      select exists (
-        select from pg_attribute join pg_class named on named.oid = attrelid
-        where attrelid = {@quoted_table}::text::regclass and relkind <> 'v'
-          and attname = (parse_ident({@quoted_key}))[1]::name
-          and atttypid::regtype::text in ('smallint', 'integer', 'bigint')
-          and not exists (
-            select from pg_index
-              join pg_opclass on pg_opclass.oid = indclass[0]
-              join pg_opfamily on pg_opfamily.oid = opcfamily
-              join pg_am on pg_am.oid = opfmethod
-            where indrelid = attrelid and indkey[0] = attnum and indisvalid and indpred is null
-              and amname = 'btree' and opfname = 'integer_ops' and indoption[0] in (0, 3)
-          )
-      )
-      """) catch e {
-      fail problem_of(e)
-    },
-  )
-
-  answer else panic("a select with no from has a row")
+  ask(timeout, () => read_on_primary<Bool>(@database, """
+    select exists (
+      select from pg_attribute join pg_class named on named.oid = attrelid
+      where attrelid = {@quoted_table}::text::regclass and relkind <> 'v'
+        and attname = (parse_ident({@quoted_key}))[1]::name
+        and atttypid::regtype::text in ('smallint', 'integer', 'bigint')
+        and not exists (
+          select from pg_index
+            join pg_opclass on pg_opclass.oid = indclass[0]
+            join pg_opfamily on pg_opfamily.oid = opcfamily
+            join pg_am on pg_am.oid = opfmethod
+          where indrelid = attrelid and indkey[0] = attnum and indisvalid and indpred is null
+            and amname = 'btree' and opfname = 'integer_ops' and indoption[0] in (0, 3)
+        )
+    )
+    """))
 }
 
 // The server's limit, less the connections that are reserved and those that others are using. It's
@@ -174,22 +162,15 @@ pub fn free_connections(server: db.Database, timeout: Duration) -> Int {
   // An ordinary user isn't told what type another user's session is. But each client has a database
   // and a user, and few of the server's own processes have both. `reserved_connections` is new in
   // Postgres 16.
-  free = tasks.limit_waits(
-    timeout,
-    () => read_on_primary<Int>(server, """
-      select current_setting('max_connections')::int
-        - current_setting('superuser_reserved_connections')::int
-        - coalesce(current_setting('reserved_connections', true)::int, 0)
-        - count(*)
-      from pg_stat_activity
-      where pid <> pg_backend_pid()
-        and coalesce(backend_type = 'client backend', datid is not null and usesysid is not null)
-      """) catch e {
-      fail problem_of(e)
-    },
-  )
-
-  free else panic("a count has a row")
+  ask(timeout, () => read_on_primary<Int>(server, """
+    select current_setting('max_connections')::int
+      - current_setting('superuser_reserved_connections')::int
+      - coalesce(current_setting('reserved_connections', true)::int, 0)
+      - count(*)
+    from pg_stat_activity
+    where pid <> pg_backend_pid()
+      and coalesce(backend_type = 'client backend', datid is not null and usesysid is not null)
+    """))
 }
 
 // With this setting off, a crash of the server could lose an update that the checkpoint has passed.
@@ -240,7 +221,7 @@ fn PostgresTable.require_whole_condition(self, edit tx: db.Tx) {
 
 pub PostgresTable is Table {
   fn key_bounds(self) -> Table.key_bounds {
-    survey = @read_one<Survey>("""
+    survey = read_on_primary<Survey>(@database, """
       select pg_typeof((select {@key} from {@table} limit 0))::text as key_type,
         exists (select from {@table} where {@key} is null) as has_null_key,
         row_security_active({@quoted_table}::text) as hides_rows
@@ -252,8 +233,9 @@ pub PostgresTable is Table {
       return :failed(:rejected(reason))
     }
 
-    bounds = @read_one<Bounds>(
-      "select min({@key}) as first, max({@key}) as last from {@table}"
+    bounds = read_on_primary<Bounds>(
+      @database,
+      "select min({@key}) as first, max({@key}) as last from {@table}",
     ) catch e {
       return :failed(problem_of(e))
     }
@@ -264,7 +246,7 @@ pub PostgresTable is Table {
 
   // This leaves out the job's condition, so that it reads only the index, and only one batch of it.
   fn batch_end(self, keys: Range, rows: Int) -> Table.batch_end {
-    end = @read_one<Int>("""
+    end = read_on_primary<Int>(@database, """
       select {@key} from {@table} where {@key} between {keys.first} and {keys.last}
       order by 1 offset {rows - 1} limit 1
       """) catch e {
@@ -280,7 +262,7 @@ pub PostgresTable is Table {
     in_range: Sql = """
       select {@key} as key from {@table} where {@key} between {keys.first} and {keys.last}
       """
-    row = @read_one<MiddleRow>("""
+    row = read_on_primary<MiddleRow>(@database, """
       select middle.key,
         (select count(*) from ({in_range}) other where other.key < middle.key) as rows_below,
         (select count(*) from ({in_range}) other where other.key > middle.key) as rows_above
@@ -343,20 +325,22 @@ WithoutDenials is Log {
 
 // Reads these columns and a null `cluster_id`.
 fn read_without_id<R: sql.Row + Owned>(server: db.Database, columns: Sql) -> R? {
-  read_one<R>(server, "select {columns}, null::bigint as cluster_id")
+  read_on_any_server<R>(server, "select {columns}, null::bigint as cluster_id")
 }
 
 // Reads these columns and the server's `cluster_id`, which is null only if this user may not read
 // it. They're in one statement, since the next one may reach another server.
 fn read_with_id<R: sql.Row + Owned>(server: db.Database, columns: Sql) -> R? {
   // Asking first keeps an error for every question out of the server's own log.
-  if read_one<Bool>(server, "select has_function_privilege('pg_control_system()', 'execute')")
-      == false {
+  if read_on_any_server<Bool>(
+    server,
+    "select has_function_privilege('pg_control_system()', 'execute')",
+  ) == false {
     return read_without_id<R>(server, columns)
   }
 
   with Log = WithoutDenials {} {
-    read_one<R>(server, """
+    read_on_any_server<R>(server, """
       select {columns}, system_identifier as cluster_id
       from pg_control_system() where system_identifier is not null
       """)

@@ -95,8 +95,9 @@ test "an update is only confirmed once it would survive a crash of the database"
     job,
     table => for key in [2, 3, 50] {
       expect table.update(range(key, key)) == :updated(1)
-      expect table.read_one<Int>(
-        "select count(*) from shop.\"Orders\" where written_at >= pg_current_wal_flush_lsn()"
+      expect read_on_primary<Int>(
+        table.database,
+        "select count(*) from shop.\"Orders\" where written_at >= pg_current_wal_flush_lsn()",
       ) == 0
     },
   )
@@ -201,7 +202,10 @@ test "--set and --where reach the server as they were written" {
   job = Job { ..orders, assignments: "written = {literal}", condition: "wanted = {literal}" }
   on_table(job, table => {
     expect table.update(range(2, 3)) == :updated(1)
-    expect table.read_one<Int>("select id from shop.\"Orders\" where written = {text}") == 3
+    expect read_on_primary<Int>(
+      table.database,
+      "select id from shop.\"Orders\" where written = {text}",
+    ) == 3
   })
 }
 
@@ -320,13 +324,19 @@ test "an update succeeds if its deferred checks hold in the end, whatever they'd
   )
   body = each("{price}; {debit}; {credit}", "{debit}; {credit}; {price}")
   expect update_with_trigger(each("immediate", "deferred"), body) == :updated(2)
-  expect on_table(orders, table => table.read_one<Int>("select count(*) from entries")) == 4
+  expect on_table(
+    orders,
+    table => read_on_primary<Int>(table.database, "select count(*) from entries"),
+  ) == 4
 }
 
 test "a deferred trigger's work is kept, and is done once" {
   execute("create table audit (id bigint)")
   expect update_with_trigger("deferred", "insert into audit values (new.id)") == :updated(2)
-  expect on_table(orders, table => table.read_one<Int>("select count(*) from audit")) == 2
+  expect on_table(
+    orders,
+    table => read_on_primary<Int>(table.database, "select count(*) from audit"),
+  ) == 2
 }
 
 test "a commit whose answer is lost is an outage, even after a check has been refused" {
@@ -452,7 +462,7 @@ test "only clients take up connections, whether or not this user may see what ea
     """))
   execute("alter role current_user set search_path = shop, pg_catalog")
   test_db.connect(database => {
-    unreserved = read_one<Int>(database, """
+    unreserved = read_on_any_server<Int>(database, """
       select current_setting('max_connections')::int - current_setting('superuser_reserved_connections')::int
       """)
       else panic("it has a row")
