@@ -41,26 +41,32 @@ fn problem_of(e: error.Error) -> Problem {
   if is_about_data(e.code) { :bad_data(reason) } else { :rejected(reason) }
 }
 
+// A column's name, or a table's, which may have its schema's before it.
+type Name { parts: List<Text> }
+
+// For a query, which is put together from names and values.
+fn Name.as_sql(self) -> Sql { Sql.join(@parts.map(part => sql.any_name(part)), ".") }
+
+// For a function that looks a name up, and for the update. That has to be all text, because beside
+// a value or a name the library refuses some valid strings in the operator's SQL, such as E'\n'.
+fn Name.as_text(self) -> Text {
+  @parts.map(part => `"` + part.replace(`"`, `""`) + `"`).join(".")
+}
+
 pub type PostgresTable {
   database: read db.Database,
-  table: Sql,
-  key: Sql,
-  quoted_table: Text,  // the same names, as text
-  quoted_key: Text,
+  table: Name,
+  key: Name,
   assignments: Text,
   condition: Text?,
 }
-
-fn quoted(name: Str) -> Text { `"` + name.replace(`"`, `""`) + `"` }
 
 pub fn PostgresTable.new(database: db.Database, job: Job) -> PostgresTable {
   // A line break ends any comment in the operator's SQL, which would otherwise hide what follows.
   PostgresTable {
     database,
-    table: Sql.join(job.table.split('.').map(name => sql.any_name(name)), "."),
-    key: sql.any_name(job.key),
-    quoted_table: job.table.split('.').map(quoted).join("."),
-    quoted_key: quoted(job.key),
+    table: Name { parts: job.table.split('.').map(part => "{part}") },
+    key: Name { parts: [job.key] },
     assignments: "{job.assignments}\n",
     condition: job.condition.map(text => "{text}\n"),
   }
@@ -129,7 +135,7 @@ pub fn PostgresTable.identify(self, timeout: Duration) -> TableId {
     timeout,
     () => read_on_primary<TableId>(
       @database,
-      "select current_database() as database, {@quoted_table}::text::regclass::oid::bigint as oid",
+      "select current_database() as database, {@table.as_text()}::text::regclass::oid::bigint as oid",
     ),
   )
 }
@@ -141,8 +147,8 @@ pub fn PostgresTable.lacks_suitable_index(self, timeout: Duration) -> Bool {
   ask(timeout, () => read_on_primary<Bool>(@database, """
     select exists (
       select from pg_attribute join pg_class named on named.oid = attrelid
-      where attrelid = {@quoted_table}::text::regclass and relkind <> 'v'
-        and attname = (parse_ident({@quoted_key}))[1]::name
+      where attrelid = {@table.as_text()}::text::regclass and relkind <> 'v'
+        and attname = (parse_ident({@key.as_text()}))[1]::name
         and atttypid::regtype::text in ('smallint', 'integer', 'bigint')
         and not exists (
           select from pg_index
@@ -205,10 +211,9 @@ pub WithoutUtcNotice is Log {
   }
 }
 
-// This is all text, because beside a value or a name the library refuses some valid strings, such
-// as E'\n'. The server still only accepts a single statement.
+// The server only accepts a single statement, whatever the operator's SQL holds.
 fn PostgresTable.update_where(self, filter: Str) -> Text {
-  "update {@quoted_table} set {@assignments} where {filter}"
+  "update {@table.as_text()} set {@assignments} where {filter}"
 }
 
 // A condition could close the parentheses that an update puts around it. So the server first parses
@@ -221,10 +226,11 @@ fn PostgresTable.require_whole_condition(self, edit tx: db.Tx) {
 
 pub PostgresTable is Table {
   fn key_bounds(self) -> Table.key_bounds {
+    (table, key) = (@table.as_sql(), @key.as_sql())
     survey = read_on_primary<Survey>(@database, """
-      select pg_typeof((select {@key} from {@table} limit 0))::text as key_type,
-        exists (select from {@table} where {@key} is null) as has_null_key,
-        row_security_active({@quoted_table}::text) as hides_rows
+      select pg_typeof((select {key} from {table} limit 0))::text as key_type,
+        exists (select from {table} where {key} is null) as has_null_key,
+        row_security_active({@table.as_text()}::text) as hides_rows
       """) catch e {
       return :failed(problem_of(e))
     }
@@ -235,7 +241,7 @@ pub PostgresTable is Table {
 
     bounds = read_on_primary<Bounds>(
       @database,
-      "select min({@key}) as first, max({@key}) as last from {@table}",
+      "select min({key}) as first, max({key}) as last from {table}",
     ) catch e {
       return :failed(problem_of(e))
     }
@@ -246,8 +252,9 @@ pub PostgresTable is Table {
 
   // This leaves out the job's condition, so that it reads only the index, and only one batch of it.
   fn batch_end(self, keys: Range, rows: Int) -> Table.batch_end {
+    (table, key) = (@table.as_sql(), @key.as_sql())
     end = read_on_primary<Int>(@database, """
-      select {@key} from {@table} where {@key} between {keys.first} and {keys.last}
+      select {key} from {table} where {key} between {keys.first} and {keys.last}
       order by 1 offset {rows - 1} limit 1
       """) catch e {
       return :failed(problem_of(e))
@@ -259,8 +266,9 @@ pub PostgresTable is Table {
   // This leaves out the condition too. It's one statement, so that its counts agree with each
   // other.
   fn middle_row(self, keys: Range) -> Table.middle_row {
+    (table, key) = (@table.as_sql(), @key.as_sql())
     in_range: Sql = """
-      select {@key} as key from {@table} where {@key} between {keys.first} and {keys.last}
+      select {key} as key from {table} where {key} between {keys.first} and {keys.last}
       """
     row = read_on_primary<MiddleRow>(@database, """
       select middle.key,
@@ -273,8 +281,8 @@ pub PostgresTable is Table {
       return :failed(problem_of(e))
     }
 
-    MiddleRow { key, rows_below, rows_above } = row else return :found(none)
-    :found(Middle { key, rows_below, rows_above })
+    found = row else return :found(none)
+    :found(Middle { key: found.key, rows_below: found.rows_below, rows_above: found.rows_above })
   }
 
   fn update(self, keys: Range) -> Table.update {
@@ -282,7 +290,7 @@ pub PostgresTable is Table {
     claim if result is :updated(_) { db.transaction returned _ }
 
     statement = @update_where(
-      "{@quoted_key} between {keys.first} and {keys.last} and ({@condition else "true"})"
+      "{@key.as_text()} between {keys.first} and {keys.last} and ({@condition else "true"})"
     )
 
     // The library cancels a late statement at the server only if it's in a transaction.
