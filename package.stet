@@ -6,5 +6,6 @@ limits src/main.stet
   may read $--status
   may edit $--state
   only src/checkpoints may use files except files.read
+  only src/postgres/reads, src/postgres/table may use db.unchecked
   // The operator's own SQL and names go into statements, in this module alone.
-  only src/postgres may use db.unchecked, sql.any_sql, sql.any_name
+  only src/postgres/table may use sql.any_sql, sql.any_name

@@ -13,7 +13,11 @@ import ./attempts { Problem }
 import ./checkpoints { CantSave, Checkpoints, StateFolder, Unusable }
 import ./database { Replicas, Table }
 import ./job { Job }
-import ./postgres { PostgresReplicas, PostgresTable, WithoutUtcNotice }
+import ./postgres/checks
+import ./postgres/logs { WithoutUtcNotice }
+import ./postgres/reads
+import ./postgres/replicas { PostgresReplicas }
+import ./postgres/table { PostgresTable }
 import ./progress { Place, WouldSkip }
 import ./runner
 import ./schedule { Count, Status }
@@ -24,8 +28,8 @@ claim never uses StateFolder.save except [runner.backfill]
 
 // Nothing else asks a server, so a new statement can't forget that it may reach a standby.
 claim never uses db.Db except [
-  postgres.read_on_primary,
-  postgres.is_standby,
+  reads.read_on_primary,
+  checks.is_standby,
   PostgresTable.update,
   PostgresReplicas.lag,
 ]
@@ -124,7 +128,7 @@ fn lists_standby(url: settings.Postgres, timeout: Duration) -> Bool {
   // These connections close with their pool. A server that's down is no reason to refuse the run.
   servers = url.servers().map(server => open_database(server, 1))
   with db.Pool = db.new_pool() {
-    tasks.map(servers, server => postgres.is_standby(server, timeout) catch _ { false }).has(true)
+    tasks.map(servers, server => checks.is_standby(server, timeout) catch _ { false }).has(true)
   }
 }
 
@@ -139,7 +143,7 @@ fn check_workers(workers: Workers, free_connections: Int) {
 }
 
 spec fn has_room_for(workers: Int) -> Bool {
-  last postgres.free_connections returned free and 2 * workers <= free
+  last checks.free_connections returned free and 2 * workers <= free
 }
 
 spec fn has_limits_of(given: runner.Settings, options: Options) -> Bool {
@@ -174,14 +178,14 @@ fn backfill(options: Options, table_name: Str, assignments: Str, state: Path) ->
 
   // The checkpoint belongs to the very job that's run on the table.
   claim before StateFolder.open(_, job, table_id) {
-    is_job_of(job, options) and PostgresTable.identify returned table_id
+    is_job_of(job, options) and checks.identify returned table_id
   }
 
   claim before PostgresTable.new(_, job) { is_job_of(job, options) }
 
   // A run that meets a standby at the start reaches neither the table nor the state folder.
   claim before PostgresTable.new(server, _) {
-    lists_standby returned false and postgres.is_standby(server, _) returned false
+    lists_standby returned false and checks.is_standby(server, _) returned false
   }
 
   // A run with too many workers reaches neither the state folder nor the table's rows.
@@ -214,15 +218,15 @@ fn backfill(options: Options, table_name: Str, assignments: Str, state: Path) ->
   }
 
   if lists_standby(addresses.primary, options.timeout)
-      or postgres.is_standby(primary, options.timeout) {
+      or checks.is_standby(primary, options.timeout) {
     fail Standby {}
   }
 
-  check_workers(options.workers, postgres.free_connections(primary, options.timeout))
+  check_workers(options.workers, checks.free_connections(primary, options.timeout))
   table = PostgresTable.new(primary, job)
-  folder = StateFolder.open(state, job, table.identify(options.timeout))
+  folder = StateFolder.open(state, job, checks.identify(table, options.timeout))
   saved = folder.load()
-  if table.lacks_suitable_index(options.timeout) {
+  if checks.lacks_suitable_index(table, options.timeout) {
     Log.line(
       "warning: the key {job.key} has no suitable index, so this may be slow. It needs a plain B-tree"
     )

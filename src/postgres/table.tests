@@ -1,40 +1,13 @@
-// These tests run on a real Postgres.
 import fake_net
 import server/test_db
-import ./fakes { standby }
-import ./ranges { range }
-
-const schema: Sql = """
-  create schema shop;
-  create table shop."Orders" (id bigint primary key, price int, cents int check (cents >= 0), weight numeric);
-  insert into shop."Orders" (id, price) values (-9223372036854775808, 1), (2, 2), (3, 3), (50, 4), (9223372036854775807, 5)
-  """
+import ../attempts { Problem }
+import ../ranges { range }
+import ./checks { free_connections, identify }
+import ./helpers { cents, execute, new_database, on_table, orders }
 
 with fake_net.Network = test_db.network(),
   Net = fake_net.FakeNet {},
-  test_db.TestDb = test_db.new([], existing: [schema, sql.any_sql(standby)])
-
-const orders = Job {
-  database: "",
-  table: "shop.Orders",
-  key: "id",
-  assignments: "cents = price * 100",
-  condition: none,
-}
-
-fn on_table<R: Copy + Owned>(job: Job, f: fn(PostgresTable) -> R) -> R {
-  test_db.connect(db.all_read_committed(), database => f(PostgresTable.new(database, job)))
-}
-
-fn execute(statement: Sql) {
-  test_db.connect(database => with db.Db = database { _ = db.execute(db.unchecked(statement)) })
-}
-
-fn cents() -> List<Int?> {
-  test_db.connect(database => with db.Db = database {
-    db.all<Int?>(db.unchecked("select cents from shop.\"Orders\" order by id"))
-  })
-}
+  test_db.TestDb = new_database()
 
 test "the bounds are the lowest and the highest key" {
   expect on_table(orders, table => table.key_bounds())
@@ -364,108 +337,10 @@ test "whatever a standby has to say of the table, each call that reaches it is a
   execute("alter role current_user set default_transaction_read_only = on")
   on_table(orders, table => {
     expect free_connections(table.database, 10s) fails Problem.unavailable(_)
-    expect table.identify(10s) fails Problem.unavailable(_)
+    expect identify(table, 10s) fails Problem.unavailable(_)
     expect table.key_bounds() is :failed(:unavailable(_))
     expect table.batch_end(range(2, 99), 2) is :failed(:unavailable(_))
     expect table.middle_row(range(2, 99)) is :failed(:unavailable(_))
     expect table.update(range(2, 99)) is :failed(:unavailable(_))
-  })
-}
-
-// Plays both servers, with functions that hide Postgres's own. It's noon on the primary.
-fn lag_of(
-  is_standby: Str,
-  position: Str,
-  last_commit: Str,
-  primary_position: Str = "'0/200'",
-) -> Replicas.lag {
-  for (name, result, value) in [
-    ("clock_timestamp", "timestamptz", "'2027-01-01 12:00Z'"),
-    ("pg_current_wal_flush_lsn", "pg_lsn", primary_position),
-    ("pg_is_in_recovery", "bool", is_standby),
-    ("pg_last_wal_replay_lsn", "pg_lsn", position),
-    ("pg_last_xact_replay_timestamp", "timestamptz", last_commit),
-  ] {
-    execute(
-      sql.any_sql(
-        "create or replace function shop.{name}() returns {result} return {value}::{result}"
-      )
-    )
-  }
-
-  execute("alter role current_user set search_path = shop, pg_catalog")
-  test_db.connect(database => {
-    servers: List<db.Database> = [database]
-    PostgresReplicas { primary: servers[0], replicas: servers }.lag(0)
-  })
-}
-
-test "a replica that's behind lags by the age of its last commit" {
-  expect lag_of("true", "'0/1FF'", "'2027-01-01 11:59:53Z'") == :checked(:behind(7s))
-  expect lag_of("true", "'0/1FF'", "'2026-12-30 12:00Z'") == :checked(:behind(48h))
-}
-
-test "a replica of an idle primary has no lag, however old its last commit is" {
-  expect lag_of("true", "'0/200'", "'2026-01-01 12:00Z'") == :checked(:behind(0s))
-  expect lag_of("true", "'0/200'", "null") == :checked(:behind(0s))
-}
-
-test "a server that isn't a standby, or has no believable age to give, has no known lag" {
-  expect lag_of("false", "'0/200'", "'2027-01-01 12:00Z'") == :checked(:unknown)
-  expect lag_of("true", "'0/1FF'", "null") == :checked(:unknown)
-  expect lag_of("true", "'0/1FF'", "'2027-01-01 12:05Z'") == :checked(:unknown)
-}
-
-// Positions in the log, in order. As text or as signed numbers, they'd be in another.
-const positions: List<Text> = ["0/9", "0/10", "0/11", "1/0", "FFFFFFFF/FFFFFFFF"]
-
-test "a replica has no lag just if it's at a position that the primary passed as it was asked" {
-  first = each(0..positions.size)
-  last = each(first..positions.size)
-  replayed = each(0..positions.size)
-
-  // One session plays both, so the primary can tell that the replica has been asked, and move on.
-  has_answered = "exists (select from pg_prepared_statements where statement like '%replay_lsn%')"
-  answer = lag_of(
-    "true",
-    "(select '{positions[replayed]}' from pg_advisory_lock_shared(1))",
-    "'2027-01-01 11:00Z'",
-    primary_position: "(case when {has_answered} then '{positions[last]}' else '{positions[first]}' end)",
-  )
-  if replayed > last {
-    expect answer == :checked(:ahead)
-  } else {
-    expect answer == :checked(:behind(if replayed < first { 1h } else { 0s }))
-  }
-}
-
-// What a superuser sees of each kind of process. Others see no type for another user's.
-const activity: Sql = """
-  create table shop.pg_stat_activity (pid, datid, usesysid, backend_type) as values
-    (-1, 5, 20, 'client backend'), (-2, 6, 21, 'client backend'),
-    (-3, 5, null, 'autovacuum worker'), (-4, null, 22, 'walsender'),
-    (-5, null, 10, 'logical replication launcher'), (-6, null, null, 'checkpointer')
-  """
-
-test "only clients take up connections, whether or not this user may see what each session is" {
-  execute(activity)
-  if each(true, false) {
-    execute("update shop.pg_stat_activity set backend_type = null")
-  }
-
-  // Postgres 15 has no such setting, so this one stands in for it.
-  reserved = each(0, 5)
-  execute(sql.any_sql("""
-    create function shop.current_setting(name text, is_optional bool) returns text
-    return case name when 'reserved_connections' then nullif({reserved}, 0)::text
-      else pg_catalog.current_setting(name, is_optional) end
-    """))
-  execute("alter role current_user set search_path = shop, pg_catalog")
-  test_db.connect(database => {
-    unreserved = read_on_any_server<Int>(database, """
-      select current_setting('max_connections')::int - current_setting('superuser_reserved_connections')::int
-      """)
-      else panic("it has a row")
-    expect free_connections(database, 1s) == unreserved - reserved - 2
   })
 }
