@@ -13,7 +13,8 @@ import ./attempts { Problem }
 import ./checkpoints { CantSave, Checkpoints, StateFolder, Unusable }
 import ./database { Replicas, Table }
 import ./job { Job }
-import ./postgres/checks
+import ./postgres/checks { Standby, TooManyWorkers }
+import ./postgres/connections { Addresses, Workers, open_database, read_addresses, server_name }
 import ./postgres/logs { WithoutUtcNotice }
 import ./postgres/reads
 import ./postgres/replicas { PostgresReplicas }
@@ -43,8 +44,6 @@ claim never uses files except [
 
 claim never uses checkpoints.resume_at except [resume_at]
 
-// The connection pool has room for little more than this.
-type Workers = Int where 1 <= it <= 1000
 type ListSize = Int where 0 <= it <= 10_000
 type Time = Duration where it > 0s, "has to be more than 0s"
 
@@ -79,67 +78,6 @@ Options is cli.Cli {
   key as "--key COLUMN",
   status as "--status FOLDER",
   resume_at as "--resume-at KEY"
-}
-
-data Addresses { primary: settings.Postgres, replicas: List<settings.Postgres> }
-
-// Running unwatched has to be asked for, so that a forgotten variable can't swamp the replicas.
-fn read_addresses(no_replicas: Bool) -> Addresses {
-  // Unless the operator says that there are none, the replicas are all that REPLICAS_URL lists.
-  claim if succeeds and not no_replicas {
-    last settings.postgres("REPLICAS_URL") returned some(url)
-      and identical(result.replicas, url.servers())
-  }
-
-  primary =
-    settings.postgres("DATABASE_URL") else fail settings.invalid("DATABASE_URL", "is required")
-  replicas = match settings.postgres("REPLICAS_URL") {
-    some(_) if no_replicas =>
-      fail settings.invalid("REPLICAS_URL", "can't be set with --no-replicas")
-    some(url) => url.servers()
-    none if no_replicas => []
-    none => fail settings.invalid("REPLICAS_URL", "is required, unless you pass --no-replicas")
-  }
-
-  Addresses { primary, replicas }
-}
-
-fn server_name(url: settings.Postgres) -> Text { "{url.host}:{url.port}" }
-
-fn open_database(url: settings.Postgres, workers: Workers) -> db.Database {
-  var database = db.open(url, db.all_read_committed())
-
-  // The library keeps two for reads, and warns of a pool that has fewer than four.
-  database.set_max_connections(max(workers + 2, 4))
-  database.set_transaction_timeout(forever)  // Each call has a limit from the command line.
-  database.max_attempts = 1  // Retries have to go through the schedule, which knows about lag.
-  database
-}
-
-data Standby {}
-
-// Whether any of several servers in the address is a standby that the library would connect to.
-fn lists_standby(url: settings.Postgres, timeout: Duration) -> Bool {
-  avoids_standbys = url.options.any(
-    ((name, value)) => name == "target_session_attrs" and value is "read-write" | "primary"
-  )
-  if avoids_standbys or url.servers().size == 1 { return false }
-
-  // These connections close with their pool. A server that's down is no reason to refuse the run.
-  servers = url.servers().map(server => open_database(server, 1))
-  with db.Pool = db.new_pool() {
-    tasks.map(servers, server => checks.is_standby(server, timeout) catch _ { false }).has(true)
-  }
-}
-
-data TooManyWorkers { most: Int }
-
-// The other half of the free connections is left for the application.
-fn check_workers(workers: Workers, free_connections: Int) {
-  claim succeeds == (2 * workers <= free_connections)
-
-  most = max(free_connections, 0) / 2
-  if workers > most { fail TooManyWorkers { most } }
 }
 
 spec fn has_room_for(workers: Int) -> Bool {
@@ -185,7 +123,7 @@ fn backfill(options: Options, table_name: Str, assignments: Str, state: Path) ->
 
   // A run that meets a standby at the start reaches neither the table nor the state folder.
   claim before PostgresTable.new(server, _) {
-    lists_standby returned false and checks.is_standby(server, _) returned false
+    checks.lists_standby returned false and checks.is_standby(server, _) returned false
   }
 
   // A run with too many workers reaches neither the state folder nor the table's rows.
@@ -197,15 +135,31 @@ fn backfill(options: Options, table_name: Str, assignments: Str, state: Path) ->
   addresses = read_addresses(options.no_replicas)
   primary = open_database(addresses.primary, options.workers)
   replicas = addresses.replicas.map(url => open_database(url, options.workers))
-  job = Job {
-    database: "{server_name(addresses.primary)}/{addresses.primary.database}",
-    table: table_name,
+  job = job_for(options, table_name, assignments, addresses.primary)
+
+  checks.check_primary(addresses.primary, primary, options.workers, options.timeout)
+  table = PostgresTable.new(primary, job)
+  folder = StateFolder.open(state, job, checks.identify(table, options.timeout))
+  saved = folder.load()
+  checks.warn_if_unindexed(table, job.key, options.timeout)
+
+  with Checkpoints = folder, Table = table, Replicas = PostgresReplicas { primary, replicas } {
+    runner.backfill(saved, settings_for(options, addresses))
+  }
+}
+
+fn job_for(options: Options, table: Str, assignments: Str, primary: settings.Postgres) -> Job {
+  Job {
+    database: "{server_name(primary)}/{primary.database}",
+    table,
     key: options.key,
     assignments,
     condition: options.condition,
   }
+}
 
-  run_settings = runner.Settings {
+fn settings_for(options: Options, addresses: Addresses) -> runner.Settings {
+  runner.Settings {
     workers: options.workers,
     batch_rows: options.batch,
     timeout: options.timeout,
@@ -215,25 +169,6 @@ fn backfill(options: Options, table_name: Str, assignments: Str, state: Path) ->
     max_lag: options.max_lag,
     lag_interval: options.lag_interval,
     lag_timeout: options.lag_timeout,
-  }
-
-  if lists_standby(addresses.primary, options.timeout)
-      or checks.is_standby(primary, options.timeout) {
-    fail Standby {}
-  }
-
-  check_workers(options.workers, checks.free_connections(primary, options.timeout))
-  table = PostgresTable.new(primary, job)
-  folder = StateFolder.open(state, job, checks.identify(table, options.timeout))
-  saved = folder.load()
-  if checks.lacks_suitable_index(table, options.timeout) {
-    Log.line(
-      "warning: the key {job.key} has no suitable index, so this may be slow. It needs a plain B-tree"
-    )
-  }
-
-  with Checkpoints = folder, Table = table, Replicas = PostgresReplicas { primary, replicas } {
-    runner.backfill(saved, run_settings)
   }
 }
 

@@ -63,10 +63,6 @@ test "mistakes in the setup end the run with 2, before it changes anything" with
   })
 }
 
-test "a server that's using its reserved connections has room for no workers" {
-  expect check_workers(1, -3) fails TooManyWorkers { most: 0 }
-}
-
 test "--workers is checked against its own limits before any database is needed" with scenarios {
   scenarios.run(main, autostart: false, () => {
     (workers, complaint) = each(

@@ -37,3 +37,7 @@ test "only clients take up connections, whether or not this user may see what ea
     expect free_connections(database, 1s) == unreserved - reserved - 2
   })
 }
+
+test "a server that's using its reserved connections has room for no workers" {
+  expect check_workers(1, -3) fails TooManyWorkers { most: 0 }
+}
