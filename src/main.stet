@@ -42,7 +42,7 @@ claim never uses files except [
   checkpoints.resume_at,
 ]
 
-claim never uses checkpoints.resume_at except [resume_at]
+claim never uses checkpoints.resume_at except [move_job_back]
 
 type ListSize = Int where 0 <= it <= 10_000
 type Time = Duration where it > 0s, "has to be more than 0s"
@@ -102,7 +102,7 @@ spec fn is_job_of(job: Job, options: Options) -> Bool {
     and job.condition == options.condition
 }
 
-fn backfill(options: Options, table_name: Str, assignments: Str, state: Path) -> Status {
+fn set_up_and_run(options: Options, table_name: Str, assignments: Str, state: Path) -> Status {
   proved require options.table == table_name and options.assignments == assignments
 
   // The run has the operator's limits and every replica, and begins at the saved checkpoint.
@@ -176,7 +176,7 @@ fn report(exit_code: u8, message: Str) -> u8 {
   io.report(exit_code, "backfill: {system.unquoted_line(message)}")
 }
 
-fn report_status(status: Status) -> u8 {
+fn report_ending(status: Status) -> u8 {
   claim (result == 0) == (status.place.checkpoint() is :complete)
   claim (result == 0) == (status.place.reached is :end and status.place.set_aside.is_empty())
   claim (result == 3)
@@ -213,16 +213,20 @@ fn report_status(status: Status) -> u8 {
 
 fn report_misuse(message: LogLine) -> u8 { cli.report(cli.invalid("backfill", message)) }
 
-fn run(options: Options) -> u8 {
+fn report_unusable(folder: cli.File, why: Unusable) -> u8 {
+  report(2, "can't use the state in {folder.text()}: {why}")
+}
+
+fn run_job(options: Options) -> u8 {
   assignments = options.assignments else return report_misuse("--set is needed")
   state = options.state else return report_misuse("--state is needed")
   table = options.table else return report_misuse("too few arguments for TABLE: expected 1")
-  status = backfill(options, table, assignments, state.path()) catch failure {
+  status = set_up_and_run(options, table, assignments, state.path()) catch failure {
     return match failure {
       settings.Invalid(e) => report(2, "{e}")
       error.Error(e) => report(2, e.operator_message())
       io.Error(e) => report(2, "{e}")
-      Unusable(why) => report(2, "can't use the state in {state.text()}: {why}")
+      Unusable(why) => report_unusable(state, why)
       Standby(_) => report(
         2,
         "DATABASE_URL leads to a standby. Name just the primary, or add target_session_attrs=read-write",
@@ -238,7 +242,7 @@ fn run(options: Options) -> u8 {
     }
   }
 
-  report_status(status)
+  report_ending(status)
 }
 
 fn print_place(table: Str, place: Place) {
@@ -249,14 +253,16 @@ fn print_place(table: Str, place: Place) {
   }
 }
 
-fn show_status(folder: cli.File) -> u8 {
-  claim never uses network
-  claim never uses files except [files.read]
-
-  saved = checkpoints.look_in(folder.path()) catch failure {
+// Prints the place that `get_place` finds in the folder, or says why there's none.
+fn print_or_report<E>(
+  folder: cli.File,
+  get_place: fn(Path) -> (Job, Place)? fails io.Error | Unusable | E,
+) -> u8 {
+  saved = get_place(folder.path()) catch failure {
     return match failure {
       io.Error(e) => report(2, "can't read the checkpoint: {e}")
-      Unusable(why) => report(2, "can't use the state in {folder.text()}: {why}")
+      Unusable(why) => report_unusable(folder, why)
+      else => fail failure
     }
   }
 
@@ -265,7 +271,18 @@ fn show_status(folder: cli.File) -> u8 {
   0
 }
 
-fn resume_at(options: Options, key: Int) -> u8 {
+fn show_status(folder: cli.File) -> u8 {
+  claim never uses network
+  claim never uses files except [files.read]
+
+  if not has_only(["--status"]) {
+    return report_misuse("--status takes no table and no other option")
+  }
+
+  print_or_report(folder, path => checkpoints.look_in(path))
+}
+
+fn move_job_back(options: Options, key: Int) -> u8 {
   claim never uses network
   claim never uses files except [checkpoints.resume_at]
   claim before checkpoints.resume_at(_, given) { given == key }
@@ -285,10 +302,8 @@ fn resume_at(options: Options, key: Int) -> u8 {
     return report_misuse("--resume-at takes no table and no option but --state")
   }
 
-  saved = checkpoints.resume_at(folder.path(), key) catch failure {
-    return match failure {
-      io.Error(e) => report(2, "can't read the checkpoint: {e}")
-      Unusable(why) => report(2, "can't use the state in {folder.text()}: {why}")
+  print_or_report(folder, path => checkpoints.resume_at(path, key)) catch failure {
+    match failure {
       WouldSkip(e) => report(
         2,
         "--resume-at can't move the job past key {e.key}, which it hasn't finished. As it is, the next run covers key {key} too.",
@@ -296,10 +311,6 @@ fn resume_at(options: Options, key: Int) -> u8 {
       CantSave(e) => report(1, "can't save the checkpoint: {e.reason}")
     }
   }
-
-  (job, place) = saved else return report(2, "there's no checkpoint in {folder.text()}")
-  print_place(job.table, place)
-  0
 }
 
 // Whether the command line has nothing but these options, which it's known to have. The arguments
@@ -312,40 +323,33 @@ fn has_only(names: [Str]) -> Bool {
 
 fn main() -> u8 {
   // The run gets the options that were typed, and succeeds only if the backfill is complete.
-  claim before backfill(options, _, _, _) { cli.read<Options> returned options }
-  claim if result == 0 and not show_status called and not resume_at called {
-    any backfill(_, _, _, _) returned status { status.place.checkpoint() is :complete }
+  claim before set_up_and_run(options, _, _, _) { cli.read<Options> returned options }
+  claim if result == 0 and not show_status called and not move_job_back called {
+    any set_up_and_run(_, _, _, _) returned status { status.place.checkpoint() is :complete }
   }
 
   // --status is all that's done if it's given, and it's never done otherwise.
   claim every cli.read<Options> returned options {
-    if options.status is none { show_status never called } else { backfill never called }
+    if options.status is none { show_status never called } else { set_up_and_run never called }
   }
 
   // So it is with --resume-at, unless it's refused. It gets the key that was typed.
   claim every cli.read<Options> returned options {
-    if options.resume_at is none { resume_at never called } else { backfill never called }
+    if options.resume_at is none { move_job_back never called } else { set_up_and_run never called }
   }
 
-  claim before resume_at(_, key) {
+  claim before move_job_back(_, key) {
     last cli.read<Options> returned options and options.resume_at == key and options.status is none
   }
 
   options = cli.read<Options>("backfill", reject_repeats: true) catch e { return cli.report(e) }
-  if options.status is some(folder) {
-    if not has_only(["--status"]) {
-      return report_misuse("--status takes no table and no other option")
-    }
-
-    return show_status(folder)
-  }
-
-  if options.resume_at is some(key) { return resume_at(options, key) }
+  if options.status is some(folder) { return show_status(folder) }
+  if options.resume_at is some(key) { return move_job_back(options, key) }
 
   // This is long enough for the running statements to end or be canceled, and for the last save.
   grace = options.timeout + 10s + runner.save_timeout
   (exit_code, received) = with Log = WithoutUtcNotice {} {
-    sockets.until_signal([:int, :term, :hup], grace, () => run(options))
+    sockets.until_signal([:int, :term, :hup], grace, () => run_job(options))
   }
 
   // A run that has tried everything wasn't cut short by the signal.
