@@ -1,4 +1,5 @@
 // These tests run the real main on a simulated machine, beside a real Postgres.
+import settings
 import sql
 import unix
 import server/scenarios {
@@ -7,6 +8,7 @@ import server/scenarios {
 }
 import server/test_db
 import ./fakes { standby }
+import ./postgres/connections { open_database }
 
 const schema: Sql = """
   create table orders (id int primary key, price int not null, cents int);
