@@ -20,12 +20,65 @@ const command = "orders --set cents=price*100 --state state --batch 2 --workers 
 // This still has ranges to start by the time that a test sees its first update.
 const row_by_row = "orders --set cents=price*100 --state state --batch 1 --workers 2"
 
-fn with_database(settings: [Str] = [], scene: fn()) {
-  test_db.run(main, [], autostart: false, settings: settings, existing: [schema], scene)
+const standby_url = "{test_db.replica_url}%20-c%20search_path%3Dstandby,pg_catalog,public"
+const both_servers = "postgres://app@127.0.0.1:5432,127.0.0.1:5433/app?sslmode=disable"
+
+fn without_database(scene: fn()) { scenarios.run(main, autostart: false, scene) }
+
+// The database has `orders`, and whatever `more` adds.
+fn with_database(more: [Sql] = [], settings: [Str] = [], scene: fn()) {
+  existing: List<Sql> = [schema] + more
+  test_db.run(main, [], autostart: false, settings: settings, existing: existing, scene)
+}
+
+fn with_standby(settings: [Str] = [], scene: fn()) {
+  // The scene only serves its replica if some setting is exactly that address.
+  served: [Str] = ["SCENE_REPLICA={test_db.replica_url}"]
+  with_database([sql.any_sql(standby)], served + settings, scene)
+}
+
+fn with_replica(scene: fn()) { with_standby(["REPLICAS_URL={standby_url}"], scene) }
+
+fn execute(statement: Sql) {
+  with db.Pool = db.new_pool(), db.Db = test_db.of_scene() {
+    _ = db.execute(db.unchecked(statement))
+  }
+}
+
+// No statement can have a semicolon inside it.
+fn execute_all(statements: Str) {
+  for statement in statements.split(';') { execute(sql.any_sql(statement)) }
+}
+
+fn set_standby(function: Str) {
+  execute(sql.any_sql("create or replace function standby.{function}"))
 }
 
 fn rows_left() -> Int {
   test_db.rows("select id from orders where cents is distinct from price * 100").size
+}
+
+// Saves a job on this table. `rest` is the file's other fields.
+fn write_state(table: Str, rest: Str) -> Text {
+  job = `{"database":"primary:5432/shop","table":"`
+    + table
+    + `","key":"id","assignments":"cents = price * 100"}`
+  contents = `{"job":` + job + "," + rest + "}"
+  write_file("job/checkpoint.json", contents)
+  contents
+}
+
+const with_id = `,"table_id":{"database":"shop","oid":16448}`
+
+const at_19001 = `"checkpoint":{"resume_at":19001}` + with_id
+
+// Returns the complaint of a command that has to end with 2, and leave every file as it was.
+fn refusal_of(arguments: Str) -> Text {
+  before = main_host().edit_disk(disk => (disk.files, disk.folders))
+  result = run_command(arguments)
+  expect result.exit_code == 2 and result.stdout == ""
+  expect main_host().edit_disk(disk => (disk.files, disk.folders)) == before
+  result.stderr
 }
 
 test "a backfill fills in every row, and running it again changes nothing" with scenarios {
@@ -66,7 +119,7 @@ test "mistakes in the setup end the run with 2, before it changes anything" with
 }
 
 test "--workers is checked against its own limits before any database is needed" with scenarios {
-  scenarios.run(main, autostart: false, () => {
+  without_database(() => {
     (workers, complaint) = each(
       ("1001", "--workers"),
       ("0", "--workers"),
@@ -112,17 +165,11 @@ test "a state folder isn't reused for the same table in another database" with s
 const tenant: Sql = "create schema tenant; create table tenant.orders as table orders"
 
 test "one tenant's finished job isn't taken for another's, in a schema of its own" with scenarios {
-  test_db.run(main, [], autostart: false, existing: [schema, tenant], () => {
+  with_database([tenant], () => {
     expect run_command("{command} --no-replicas").exit_code == 0
     other = run_command("DATABASE_URL={test_db.url}&schema=tenant {command} --no-replicas")
     expect other.exit_code == 2 and other.stderr.contains("its checkpoint is for another job")
   })
-}
-
-fn execute(statement: Sql) {
-  with db.Pool = db.new_pool(), db.Db = test_db.of_scene() {
-    _ = db.execute(db.unchecked(statement))
-  }
 }
 
 // What may happen between two runs of the very same command.
@@ -136,10 +183,10 @@ table Change   | is_same_table: Bool | statements: Str {
 }
 
 test "a checkpoint is used for the table that it was saved for, and for no other" with scenarios {
-  test_db.run(main, [], autostart: false, existing: [schema, tenant], () => {
+  with_database([tenant], () => {
     is_finished = each(true, false)
 
-    // overflows
+    // This price overflows, which ends the first run.
     if not is_finished {
       execute("update orders set price = 2000000000 where id = 50")
     }
@@ -148,7 +195,7 @@ test "a checkpoint is used for the table that it was saved for, and for no other
     execute("update orders set price = 5 where id = 50")
 
     change = each(Change.all)
-    for statement in change.statements.split(';') { execute(sql.any_sql(statement)) }
+    execute_all(change.statements)
     again = run_command("{command} --no-replicas")
     if change.is_same_table {
       expect again.stdout == "complete: {if is_finished { 0 } else { 2 }} rows updated\n"
@@ -167,7 +214,7 @@ const deadlock: Sql = """
   """
 
 test "a deadlock is only retried by the schedule, which knows about lag" with scenarios {
-  test_db.run(main, [], autostart: false, existing: [schema, deadlock], () => {
+  with_database([deadlock], () => {
     result = run_command("orders --set cents=deadlock() --state state --attempts 2 --no-replicas")
     expect result.exit_code == 1 and result.stderr.contains("gave up on keys 10 to 60")
     expect test_db.rows("select last_value from tries where last_value = 2").size == 1
@@ -185,7 +232,7 @@ const commit_log: Sql = """
 
 test "every commit waits for the disk, and for any standbys that the database waits for"
     with scenarios {
-  test_db.run(main, [], autostart: false, existing: [schema, commit_log], () => {
+  with_database([commit_log], () => {
     usual = each("off", "local", "remote_write", "on", "remote_apply")
     url = "{test_db.url}&options=-c%20synchronous_commit%3D{usual}"
     expect run_command("DATABASE_URL={url} {command} --no-replicas").exit_code == 0
@@ -206,7 +253,7 @@ test "--set, --where and the table's triggers all work in the database's own tim
     with scenarios {
   zone = each("UTC", "America/New_York", "Asia/Kathmandu", "Pacific/Kiritimati")
   in_zone = sql.any_sql("alter role current_user set timezone = '{zone}'")
-  test_db.run(main, [], autostart: false, existing: [visits, in_zone], () => {
+  with_database([visits, in_zone], () => {
     job = `visits --set "day = at, due = '2027-07-01 09:00'" --where "at::time < '12:00'" --batch 5`
     result = run_command("{job} --state state --no-replicas")
     expect test_db.rows("select id, day, due, stamp from visits where day is not null order by id")
@@ -229,24 +276,6 @@ test "a database that's down at the start ends the run with 1" with scenarios {
     expect read_file("state/checkpoint.json") is none
   })
 }
-
-const standby_url = "{test_db.replica_url}%20-c%20search_path%3Dstandby,pg_catalog,public"
-const both_servers = "postgres://app@127.0.0.1:5432,127.0.0.1:5433/app?sslmode=disable"
-
-fn with_standby(settings: [Str] = [], scene: fn()) {
-  // The scene only serves its replica if some setting is exactly that address.
-  served: [Str] = ["SCENE_REPLICA={test_db.replica_url}"]
-  test_db.run(
-    main,
-    [],
-    autostart: false,
-    settings: served + settings,
-    existing: [schema, sql.any_sql(standby)],
-    scene,
-  )
-}
-
-fn with_replica(scene: fn()) { with_standby(["REPLICAS_URL={standby_url}"], scene) }
 
 test "--no-replicas can't be used to ignore replicas that are listed" with scenarios {
   with_replica(() => {
@@ -324,7 +353,7 @@ fn send_new_sessions(to_standby: Bool) {
 test "a run whose connections come to lead to a standby leaves them, and finishes on the primary"
     with scenarios {
   with_replica(() => {
-    for statement in either_server.split(';') { execute(sql.any_sql(statement)) }
+    execute_all(either_server)
     url = "{test_db.url}&options=-c%20search_path%3Dpublic,pg_catalog"
     set_peer("sql", :slow(200ms))
     process = start_command("DATABASE_URL={url} {row_by_row}")
@@ -431,10 +460,6 @@ table Lag    | function: Str {
   caught_up  | "pg_last_wal_replay_lsn() returns pg_lsn return pg_catalog.pg_current_wal_flush_lsn()"
   an_hour    | "pg_last_xact_replay_timestamp() returns timestamptz return now() - interval '1h'"
   unreported | "pg_last_xact_replay_timestamp() returns timestamptz return null::timestamptz"
-}
-
-fn set_standby(function: Str) {
-  execute(sql.any_sql("create or replace function standby.{function}"))
 }
 
 test "a run waits while a replica is ahead of the primary, until it has been rebuilt"
@@ -560,20 +585,8 @@ test "after any crash, power cut or lost call, a restart skips no row" with scen
   })
 }
 
-// Saves a job on this table. `rest` is the file's other fields.
-fn write_state(table: Str, rest: Str) -> Text {
-  job = `{"database":"primary:5432/shop","table":"`
-    + table
-    + `","key":"id","assignments":"cents = price * 100"}`
-  contents = `{"job":` + job + "," + rest + "}"
-  write_file("job/checkpoint.json", contents)
-  contents
-}
-
-const with_id = `,"table_id":{"database":"shop","oid":16448}`
-
 test "--status says how far a job has got, and lists its keys from the lowest" with scenarios {
-  scenarios.run(main, autostart: false, () => {
+  without_database(() => {
     (table, rest, stdout) = each<(Text, Text, Text)>(
       ("orders", `"checkpoint":{"resume_at":19001}` + with_id, "orders: reached key 19001\n"),
       ("billing.orders", `"checkpoint":"complete"`, "billing.orders: complete\n"),
@@ -600,7 +613,7 @@ test "--status says how far a job has got, and lists its keys from the lowest" w
 }
 
 test "--status ends with 2 if there's no checkpoint, or a damaged one" with scenarios {
-  scenarios.run(main, autostart: false, () => {
+  without_database(() => {
     expect run_command("--status job")
       == CommandResult { exit_code: 2, stderr: "backfill: there's no checkpoint in job\n" }
 
@@ -612,7 +625,7 @@ test "--status ends with 2 if there's no checkpoint, or a damaged one" with scen
 }
 
 test "--status is refused beside a table or a run's option, even at its default" with scenarios {
-  scenarios.run(main, autostart: false, () => {
+  without_database(() => {
     _ = write_state("orders", `"checkpoint":{"resume_at":19001}` + with_id)
     extra = each("--workers 2", "--workers 4", "orders", "--no-replicas", "--state job", command)
     expect run_command(each("--status job {extra}", "--status=job {extra}", "{extra} --status job"))
@@ -623,8 +636,8 @@ test "--status is refused beside a table or a run's option, even at its default"
   })
 }
 
-test "without --status, a table, --set and --state are all needed" with scenarios {
-  scenarios.run(main, autostart: false, () => {
+test "a run needs a table, --set and --state" with scenarios {
+  without_database(() => {
     (arguments, complaint) = each(
       ("orders --state job", "--set is needed"),
       ("orders --state job --no-replicas", "--set is needed"),
@@ -650,7 +663,7 @@ test "--status works while a run is using the folder" with scenarios {
 }
 
 test "--set-aside is checked against its own limits before any database is needed" with scenarios {
-  scenarios.run(main, autostart: false, () => {
+  without_database(() => {
     (limit, complaint) = each(
       ("10001", "--set-aside"),
       ("-1", "--set-aside"),
@@ -745,7 +758,7 @@ test "a --where may have parentheses in its strings, names and comments" with sc
 }
 
 test "a --where isn't judged without a database" with scenarios {
-  scenarios.run(main, autostart: false, () => {
+  without_database(() => {
     expect refusal_of("{command} --no-replicas --where {each(with_parentheses)}")
       .contains("DATABASE_URL")
   })
@@ -754,20 +767,10 @@ test "a --where isn't judged without a database" with scenarios {
 const index_warning =
   "warning: the key id has no suitable index, so this may be slow. It needs a plain B-tree\n"
 
-test "a run warns of a key that only has a BRIN index, and carries on" with scenarios {
-  with_database(() => {
-    execute("alter table orders drop constraint orders_pkey")
-    execute("create index on orders using brin (id)")
-    expect run_command("{command} --no-replicas") == CommandResult {
-      stdout: "complete: 6 rows updated\n",
-      stderr: "{index_warning}updating keys 10 to 60\n",
-    }
-  })
-}
-
 // These begin with a table that has no index, and `parts`, which has one partition and no rows.
 table Layout      | warns: Bool | statements: Str {
   no_index        | true        | "select"
+  brin            | true        | "create index on orders using brin (id)"
   hash            | true        | "create index on orders using hash (id)"
   desc_nulls_last | true        | "create index on orders (id desc nulls last)"
   nulls_first     | true        | "create index on orders (id nulls first)"
@@ -792,15 +795,13 @@ test "a run warns once just if its table has no index that suits the key" with s
     execute("create table parts (like orders) partition by range (id)")
     execute("create table part partition of parts default")
     layout = each(Layout.all)
-    for statement in layout.statements.split(';') { execute(sql.any_sql(statement)) }
+    execute_all(layout.statements)
     expect run_command("{command} --no-replicas") == CommandResult {
       stdout: "complete: 6 rows updated\n",
       stderr: "{if layout.warns { index_warning } else { "" }}updating keys 10 to 60\n",
     }
   })
 }
-
-const at_19001 = `"checkpoint":{"resume_at":19001}` + with_id
 
 const two_listed = `"checkpoint":{"resume_at":19997}`
   + with_id
@@ -810,7 +811,7 @@ const two_lines = "key 19997: a value is invalid (SQLSTATE 22P02)\nkey 39994: ti
 
 test "--resume-at makes its key the one reached, and prints what --status then does"
     with scenarios {
-  scenarios.run(main, autostart: false, () => {
+  without_database(() => {
     (table, rest, key, list) = each<(Text, Text, Int, Text)>(
       ("orders", at_19001, 12000, ""),
       ("orders", at_19001, 19001, ""),
@@ -833,17 +834,8 @@ test "--resume-at makes its key the one reached, and prints what --status then d
   })
 }
 
-// Returns the complaint of a command that has to end with 2, and leave every file as it was.
-fn refusal_of(arguments: Str) -> Text {
-  before = main_host().edit_disk(disk => (disk.files, disk.folders))
-  result = run_command(arguments)
-  expect result.exit_code == 2 and result.stdout == ""
-  expect main_host().edit_disk(disk => (disk.files, disk.folders)) == before
-  result.stderr
-}
-
 test "--resume-at won't skip keys that the job hasn't done" with scenarios {
-  scenarios.run(main, autostart: false, () => {
+  without_database(() => {
     _ = write_state("orders", at_19001)
     key = each(19002, Int.max_value())
     expect refusal_of("--state job --resume-at {key}")
@@ -852,7 +844,7 @@ test "--resume-at won't skip keys that the job hasn't done" with scenarios {
 }
 
 test "--resume-at can pass a key that's listed, but not the one after it" with scenarios {
-  scenarios.run(main, autostart: false, () => {
+  without_database(() => {
     list = `,"listed":{"reached":"end","set_aside":[[5,"timed out"]]}`
     _ = write_state("orders", `"checkpoint":{"resume_at":5}` + with_id + list)
     expect run_command("--state job --resume-at 5")
@@ -864,7 +856,7 @@ test "--resume-at can pass a key that's listed, but not the one after it" with s
 }
 
 test "--resume-at needs a whole number that fits a bigint" with scenarios {
-  scenarios.run(main, autostart: false, () => {
+  without_database(() => {
     _ = write_state("orders", `"checkpoint":"complete"`)
     key = each(
       "5,000",
@@ -885,7 +877,7 @@ test "--resume-at needs a whole number that fits a bigint" with scenarios {
 
 test "--resume-at needs --state, and is refused beside anything else, even a default"
     with scenarios {
-  scenarios.run(main, autostart: false, () => {
+  without_database(() => {
     _ = write_state("orders", at_19001)
     expect refusal_of("--resume-at 5000") == "backfill: --resume-at needs --state (see --help)\n"
     expect refusal_of(each("--status job --resume-at 5000", "--status=job --resume-at=5000"))
@@ -899,7 +891,7 @@ test "--resume-at needs --state, and is refused beside anything else, even a def
 }
 
 test "--resume-at ends with 2 if there's no checkpoint, or a damaged one" with scenarios {
-  scenarios.run(main, autostart: false, () => {
+  without_database(() => {
     resume = "--state job --resume-at 12000"
     expect refusal_of(resume) == "backfill: there's no checkpoint in job\n"
 
@@ -913,7 +905,7 @@ test "--resume-at ends with 2 if there's no checkpoint, or a damaged one" with s
 }
 
 test "--resume-at ends with 1 if it can't save, and prints no place" with scenarios {
-  scenarios.run(main, autostart: false, () => {
+  without_database(() => {
     contents = write_state("orders", at_19001)
     main_host().edit_disk(disk => { disk.free_bytes = 0 })
     result = run_command("--state job --resume-at 12000")
@@ -925,7 +917,7 @@ test "--resume-at ends with 1 if it can't save, and prints no place" with scenar
 
 test "--resume-at saves all of the new place or none, through a kill, a power cut or a bad disk"
     with scenarios {
-  scenarios.run(main, autostart: false, () => {
+  without_database(() => {
     _ = write_state("orders", two_listed)
     check_all_or_nothing("--state job --resume-at 12000", reads: ["--status job"])
   })
@@ -933,7 +925,7 @@ test "--resume-at saves all of the new place or none, through a kill, a power cu
 
 // Otherwise the higher key could be saved over the lower, after both had been accepted.
 test "two uses of --resume-at at the same time take turns" with scenarios {
-  scenarios.run(main, autostart: false, () => {
+  without_database(() => {
     _ = write_state("orders", at_19001)
     check_concurrent(
       "--state job --resume-at 12000",
@@ -971,7 +963,7 @@ test "the next run carries on from any key, even one with no row or too large fo
 
 test "a job with keys listed on both sides of the key reached is shown, and only moved as asked"
     with scenarios {
-  scenarios.run(main, autostart: false, () => {
+  without_database(() => {
     list = `[[10000,"timed out"],[-7,"timed out"],[900,"division by zero (SQLSTATE 22012)"]]`
     listed = `,"listed":{"reached":{"key":5000},"set_aside":` + list + "}"
     _ = write_state("orders", `"checkpoint":{"resume_at":-7}` + with_id + listed)
@@ -988,7 +980,7 @@ test "a job with keys listed on both sides of the key reached is shown, and only
 }
 
 test "--status and --resume-at both refuse a complete job that has a listed key" with scenarios {
-  scenarios.run(main, autostart: false, () => {
+  without_database(() => {
     listed = `,"listed":{"reached":"end","set_aside":[[5,"timed out"]]}`
     _ = write_state("orders", `"checkpoint":"complete"` + with_id + listed)
     expect refusal_of(each("--state job --resume-at 1", "--status job"))
