@@ -18,7 +18,15 @@ const usual = Settings {
   lag_timeout: 2s,
 }
 
+const lenient = Settings { ..usual, max_set_aside: 2 }
+
 const all_keys = Range { first: 1, last: 100 }
+
+const refusal = "a constraint is violated"
+
+type Few = Int where 1 <= it <= 5
+type Tenths = Int where 0 <= it <= 30
+type Millis = Int where 0 <= it <= 3000
 
 with Rows = TableState { keys: List.filled_by(100, i => i + 1) }, Table = FakeTable {}
 with Checkpoints = FakeCheckpoints {}
@@ -28,6 +36,39 @@ with ReplicaHealth = ReplicaStates { states: [:behind(0s), :behind(5s)] },
 
 // Runs over these keys, with none listed.
 fn run_afresh(keys: Range, settings: Settings) -> Status { run(keys, Map(), settings) }
+
+// Runs from the saved checkpoint, and tells the run to stop after this long.
+fn run_for(time: Duration, settings: Settings) {
+  status = tasks.cancel_when(
+    () => backfill(Checkpoints.saved, settings),
+    () => sim.sleep(time),
+  ) catch _ {
+    return
+  }
+
+  if status.place == complete { expect Rows.lowest_unfilled() is none }
+}
+
+fn listing(reached: Reached, keys: [Int], reason: Str = refusal) -> Place {
+  Place { reached, set_aside: Map.of(keys, key => (key, "{reason}")) }
+}
+
+// Leaves the table and the saved place as an earlier run would have.
+fn left_off_at(reached: Reached, listed: [Int]) -> Place {
+  place = listing(reached, listed, "an old reason")
+  done = Rows.keys.filter(
+    key => not listed.has(key) and (reached is :end or (reached is :key(start) and key < start))
+  )
+  Rows.filled.extend(done)
+  Checkpoints.saved = place
+  place
+}
+
+fn updates_tried() -> List<(Int, Int)> {
+  Rows.updates.map(update => (update.keys.first, update.keys.last))
+}
+
+fn tries_of(key: Int) -> Int { updates_tried().count(keys => keys == (key, key)) }
 
 test "every row is updated once, by as many workers as were asked for" {
   expect run_afresh(all_keys, usual) == Status { place: complete, rows_updated: 100, stop: none }
@@ -368,9 +409,6 @@ test "when told to stop, it starts nothing, lets its updates end and saves its p
   expect Checkpoints.saved == at_key(61)
 }
 
-type Few = Int where 1 <= it <= 5
-type Millis = Int where 0 <= it <= 3000
-
 test "whenever it's told to stop, no update starts later and none is cut short" (
   workers: Few,
   stop_after: Millis,
@@ -480,18 +518,6 @@ test "a measurement that times out is tried again, and one that's refused ends t
   expect backfill(none, usual).place == complete
 }
 
-// Runs from the saved checkpoint, and tells the run to stop after this long.
-fn run_for(time: Duration, settings: Settings) {
-  status = tasks.cancel_when(
-    () => backfill(Checkpoints.saved, settings),
-    () => sim.sleep(time),
-  ) catch _ {
-    return
-  }
-
-  if status.place == complete { expect Rows.lowest_unfilled() is none }
-}
-
 test "whatever fails and whenever it's stopped, a restart fills in the rest" {
   Rows.keys = [1, 2, 3, 5, 8, 13, 21, 34]
   Rows.time_per_row = 400ms  // A full batch times out.
@@ -502,8 +528,6 @@ test "whatever fails and whenever it's stopped, a restart fills in the rest" {
   expect backfill(Checkpoints.saved, settings).place == complete
   expect Rows.lowest_unfilled() is none
 }
-
-type Tenths = Int where 0 <= it <= 30
 
 test "any table is filled in, through stops, locks and lag" (
   keys: Set<Int>,
@@ -591,27 +615,6 @@ fn unevenness(rows: [Int], end: Int) -> Int {
   (rows.count(key => key <= end) - rows.count(key => key > end)).abs()
 }
 
-const refusal = "a constraint is violated"
-
-fn listing(reached: Reached, keys: [Int], reason: Str = refusal) -> Place {
-  Place { reached, set_aside: Map.of(keys, key => (key, "{reason}")) }
-}
-
-// Leaves the table and the saved place as an earlier run would have.
-fn left_off_at(reached: Reached, listed: [Int]) -> Place {
-  place = listing(reached, listed, "an old reason")
-  done = Rows.keys.filter(
-    key => not listed.has(key) and (reached is :end or (reached is :key(start) and key < start))
-  )
-  Rows.filled.extend(done)
-  Checkpoints.saved = place
-  place
-}
-
-fn updates_tried() -> List<(Int, Int)> {
-  Rows.updates.map(update => (update.keys.first, update.keys.last))
-}
-
 test "a restart tries the listed keys first, and then only the others from the key reached" {
   saved = left_off_at(:key(81), [85, 7, 100])
   expect backfill(saved, Settings { ..usual, workers: 1 })
@@ -675,10 +678,6 @@ test "a stop during the last listed key's last try has cut nothing short" {
     () => sim.sleep(500ms),
   ) == Status { place: listing(:end, [7], "timed out"), rows_updated: 0, stop: none }
 }
-
-const lenient = Settings { ..usual, max_set_aside: 2 }
-
-fn tries_of(key: Int) -> Int { updates_tried().count(keys => keys == (key, key)) }
 
 test "a refused key is found by splitting, and set aside without a retry"
     with Log = system.FakeLog {} {
