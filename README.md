@@ -61,7 +61,7 @@ mistake in its options, settings or state folder, with 3 if only keys that are s
 by the signal if it was stopped. Progress goes to standard error.
 
 ## Carrying on past bad rows
-A row that can't be updated usually ends the run. In this table, two amounts aren't numbers:
+By default, a row that can't be updated ends the run. In this table, two amounts aren't numbers:
 
     $ psql "$DATABASE_URL" -qc 'create table payments (id bigint primary key, amount text, cents int)'
     $ psql "$DATABASE_URL" -qc 'insert into payments (id, amount) select n, n from generate_series(1, 5000) n'
@@ -219,7 +219,7 @@ Stet's compiler proves these rules for every input. Each begins with what it mea
 detail names any part that's only tested. The *schedule* is the part of a run that decides what each
 worker does next. A job's *place* is the key that it has reached, and its list of keys that are set aside.
 
-**Stopping and restarting a job skips no key.** The checkpoint never passes a key that isn't finished.
+**The saved checkpoint is safe to restart from.** It never passes a key that isn't finished.
 - The halves of a split cover exactly the original keys, with no overlap, whatever the database says
   of their rows. The schedule never drops an unfinished key, other than by listing it.
 - When the schedule is told that an update of several keys timed out, it queues a search for their
@@ -254,7 +254,7 @@ worker does next. A job's *place* is the key that it has reached, and its list o
   and which command lines it refuses.
 
 **Once a run has noticed that a replica lags, or that you've stopped it, it hands out no more work.**
-After lag, it waits until every replica has caught up.
+It only goes on after a pause when every replica is back within `--max-lag`.
 - The schedule starts nothing unless each replica's latest answer is recent and within the limit, and
   nothing once it's winding down, which is never taken back.
 - It goes by every server in REPLICAS_URL and the limits from the command line, which never change
@@ -294,8 +294,8 @@ the other cluster are played by stand-in functions, and other users' sessions by
 test uses a real streaming replica, but the program has been run by hand on one, through a failover.
 
 **The right rows are updated, as they would be in psql.**
-- All the SQL is only tested. It finds the keys and the middle row, updates a range, measures lag, reads
-  cluster ids and counts connections. So is the code that tells its errors apart.
+- The SQL finds the keys and the middle row, updates a range, measures lag, reads cluster ids and counts
+  connections, and its errors are told apart.
 - A `--where` can only narrow the rows of a range. The server parses it for that in each update.
 - A commit waits for the database's disk, and an update runs in the database's time zone.
 - A deferred check fails as it would if it weren't deferred, and passes if it holds in the end.
