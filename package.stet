@@ -9,3 +9,5 @@ limits src/main.stet
   only src/postgres/reads, src/postgres/table may use db.unchecked
   // The operator's own SQL and names go into statements, in this module alone.
   only src/postgres/table may use sql.any_sql, sql.any_name
+  // Looking for a standby among several servers takes a pool of its own.
+  only src/postgres/checks may use db.Pool.implement
